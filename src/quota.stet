@@ -3,7 +3,7 @@
 // A number of bytes or of files.
 pub type Amount = Int where it >= 0
 
-pub type GracePeriod = Duration where it >= 0s
+pub type GracePeriod = Duration where it >= 0s and it.micros() % 1_000_000 == 0  // whole seconds
 
 pub type Level = at(Amount) | unlimited
 

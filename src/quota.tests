@@ -41,6 +41,6 @@ test "being at the soft level isn't being over it" {
   expect start_after(:at(6), earlier, :at(7), used: 7) is none
 }
 
-test "the same limit leaves the quota alone" (quota: Quota, used: Amount) {
-  expect quota.with_limit(quota.limit, used, now) == quota
+test "the same limit leaves the start alone" (soft: Level, start: Moment?, used: Amount) {
+  expect start_after(soft, start, soft, used) == start
 }
