@@ -1,7 +1,8 @@
 // How sizes, counts, periods and times are written, in the files and in the editor.
 import settings
 import time
-import ./quota { Amount, GracePeriod, Level }
+import ./lines { unexpected }
+import ./quota { Amount, GracePeriod, HardBelowSoft, Level }
 
 pub table Resource | example: Str {
   space            | "a size such as 500M or 1.5G"
@@ -65,8 +66,12 @@ pub fn Resource.usage_text(self, used: Amount) -> Text {
   if parse_size(rounded) == used { rounded } else { "about {rounded}" }
 }
 
-pub fn Resource.parse_level(self, word: Str) -> Level? {
+fn Resource.parse_level(self, word: Str) -> Level? {
   if word == "unlimited" { :unlimited } else { :at(try @parse_amount(word)) }
+}
+
+pub fn Resource.read_level(self, word: Str) -> Level {
+  @parse_level(word) else fail unexpected(word, "{@example}, or unlimited")
 }
 
 // The text is exact, so it reads back as the same level.
@@ -78,12 +83,19 @@ pub fn Resource.level_text(self, level: Level) -> Text {
   }
 }
 
-pub const period_example = "a period such as 7d, 12h, 30m or 0s"
+pub fn Resource.hard_below_soft_text(self, levels: HardBelowSoft) -> Text {
+  hard = @level_text(levels.hard)
+  "{@name} hard ({hard}) is below {@name} soft ({@level_text(levels.soft)})"
+}
 
-pub fn parse_period(word: Str) -> GracePeriod? {
+fn parse_period(word: Str) -> GracePeriod? {
   unit = try PeriodUnit.all.first_where(unit => word.ends_with(unit.symbol))
   count = try Amount.of(try word.trim_suffix(unit.symbol).parse_digits(10))
   GracePeriod.of(try Duration.checked_from_micros(try count.checked_mul(unit.length.micros())))
+}
+
+pub fn read_period(word: Str) -> GracePeriod {
+  parse_period(word) else fail unexpected(word, "a period such as 7d, 12h, 30m or 0s")
 }
 
 pub fn period_text(period: GracePeriod) -> Text {

@@ -1,0 +1,27 @@
+// What all of the formats share: a line is a list of words, and a # begins a comment.
+
+pub data Problem { line_number: Int, message: Text }
+
+// Why a line is refused. Whoever reads the whole text knows the line's number.
+pub data BadLine { message: Text }
+
+pub fn BadLine.at_index(self, index: Size) -> Problem {
+  Problem { line_number: index + 1, message: @message }
+}
+
+pub fn unexpected(word: Str, expected: Str) -> BadLine {
+  BadLine { message: "expected {expected}, but found \"{word}\"" }
+}
+
+fn without_comment(line: Str) -> Str { line.cut('#').0 }
+
+pub fn words_of(line: Str) -> List<Str> { without_comment(line).words().list() }
+
+// Replaces a line's words, and keeps its comment and its carriage return.
+pub fn with_words(line: Str, words: Str) -> Text {
+  words + line[without_comment(line).trim_end().size..]
+}
+
+expect words_of(" a\tb  c# d\r") == ["a", "b", "c"]
+expect with_words("a b  # c\r", "x") == "x  # c\r"
+expect with_words("a b\r", "x") == "x\r"
