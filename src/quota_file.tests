@@ -1,11 +1,10 @@
+import ./helpers { user }
 import ./lines { Problem }
 import ./quota { Level }
 
 const ann_line = "user\tann space 5120M 6g 168h 2027-01-03T10:00:00+01:00 files 10 unlimited 7d -"
 const staff_line = "group ann space 0 0 0s - files 1 2 1h -"
 const sample = "# Quotas\r\n\n{ann_line}  # the boss\r\n{staff_line}"
-
-fn user(name: Str) -> Account { Account.read("user", name) }
 
 fn small_record() -> Record {
   quota = Quota { limit: Limit(:at(1), :at(2), 1h) }

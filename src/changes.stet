@@ -1,0 +1,67 @@
+// Works out which records change, and how, when accounts are given new limits.
+import ./accounts { Account }
+import ./quota { Limit, Quota, follows_grace_rules }
+import ./quota_file { QuotaFile, Record }
+import ./units { ByResource }
+import ./usage { Usage, Used }
+
+pub type Limits = ByResource<Limit>
+
+// The limits that the administrator wants each account to have.
+pub type Wanted = Map<Account, Limits>
+
+// The quota file and the usage, as they were read.
+pub data State { file: QuotaFile, usage: Usage }
+
+const no_quota = Quota { limit: Limit(:unlimited, :unlimited, 24h * 7) }
+
+pub fn State.knows(self, account: Account) -> Bool {
+  @file.records.has(account) or @usage.has(account)
+}
+
+// An account with no record has no limits.
+pub fn State.record(self, account: Account) -> Record {
+  @file.records.get(account) else Record { space: no_quota, files: no_quota }
+}
+
+pub fn State.limits(self, account: Account) -> Limits {
+  record = @record(account)
+  Limits { space: record.space.limit, files: record.files.limit }
+}
+
+// An account that the usage file leaves out keeps nothing.
+pub fn State.used(self, account: Account) -> Used {
+  @usage.get(account) else Used { space: 0, files: 0 }
+}
+
+// The records that differ once the wanted limits are set at `now`.
+pub fn State.changed_records(self, wanted: Wanted, now: Moment) -> Map<Account, Record> {
+  // A record changes if, and only if, its account is given other limits.
+  claim every account: Account {
+    result.has(account)
+      == (wanted.get(account) is some(limits)
+        and (limits.space != @record(account).space.limit
+          or limits.files != @record(account).files.limit))
+  }
+
+  // It gets those limits, and each resource's grace is judged by that resource's usage.
+  claim every account, next in result {
+    was = @record(account)
+    wanted.get(account) == Limits { space: next.space.limit, files: next.files.limit }
+      and follows_grace_rules(was.space, next.space, @used(account).space, now)
+      and follows_grace_rules(was.files, next.files, @used(account).files, now)
+  }
+
+  var changed = Map<Account, Record>()
+  for account, limits in wanted {
+    if limits == @limits(account) { continue }
+    was = @record(account)
+    used = @used(account)
+    changed[account] = Record {
+      space: was.space.with_limit(limits.space, used.space, now),
+      files: was.files.with_limit(limits.files, used.files, now),
+    }
+  }
+
+  changed
+}
