@@ -34,6 +34,10 @@ pub fn State.used(self, account: Account) -> Used {
   @usage.get(account) else Used { space: 0, files: 0 }
 }
 
+pub fn State.is_changed_by(self, wanted: Wanted) -> Bool {
+  wanted.any((account, limits) => limits != @limits(account))
+}
+
 // The records that differ once the wanted limits are set at `now`.
 pub fn State.changed_records(self, wanted: Wanted, now: Moment) -> Map<Account, Record> {
   // A record changes if, and only if, its account is given other limits.

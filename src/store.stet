@@ -1,0 +1,77 @@
+// The folder that holds the quota file, its backup and the usage file.
+import file_changes { Snapshot }
+import io
+import ./changes { State, Wanted }
+import ./lines { Problem }
+import ./quota_file { QuotaFile }
+import ./usage
+
+pub fn quotas_path(folder: Path) -> Path { "{folder}/quotas" }
+pub fn backup_path(folder: Path) -> Path { "{folder}/quotas.bak" }
+fn usage_path(folder: Path) -> Path { "{folder}/usage" }
+
+pub data BadFile { path: Text, problems: List<Problem> }
+
+fn bad_file(path: Path, problem: Problem) -> BadFile {
+  BadFile { path: path.display(), problems: [problem] }
+}
+
+fn state_of(folder: Path, quotas_text: Str) -> State {
+  usage_text = io.read_text(usage_path(folder))
+  State {
+    file: QuotaFile.parse(quotas_text) catch problem {
+      fail bad_file(quotas_path(folder), problem)
+    },
+    usage: usage.parse(usage_text) catch problem { fail bad_file(usage_path(folder), problem) },
+  }
+}
+
+pub fn load(folder: Path) -> State { state_of(folder, io.read_text(quotas_path(folder))) }
+
+// It's staged and not just saved, so that it gets the quota file's owner and permissions.
+fn back_up(folder: Path, contents: [u8]) {
+  claim before io.rename(_, _, _) {
+    any io.stage(_, staged, _, _) returned _ { staged == contents }
+  }
+
+  claim if succeeds { io.rename returned _ }
+
+  draft: Path = "{folder}/quotas.bak.new"
+  io.remove(draft)  // A crash may have left one.
+  io.stage(quotas_path(folder), contents, at: draft)
+  io.rename(draft, backup_path(folder))
+}
+
+// Grace starts are kept in whole seconds. Rounding down would put one before the change.
+fn moment_of_change() -> Moment { Clock.now().round_up(1s) }
+
+// Sets the limits that `decide` chooses from the latest state, while other runs wait. Returns
+// false, and touches neither the quota file nor its backup, if those are the limits that it already
+// has.
+pub fn update<E>(folder: Path, decide: fn(State) -> Wanted fails E) -> Bool {
+  // The quota file is only replaced once the contents that it's expected to have are backed up.
+  claim before Snapshot.replace_if_unchanged(seen, _, _, _) {
+    last back_up(_, contents) returned _ and seen.bytes == contents
+  }
+
+  // The time that new grace periods get is no earlier than the clock's latest reading.
+  claim before State.changed_records(_, _, now) {
+    last Clock.now returned reading and reading <= now
+  }
+
+  _lock = io.lock("{folder}/")
+  old_text = io.read_text(quotas_path(folder))
+  state = state_of(folder, old_text)
+  wanted = decide(state)
+  if not state.is_changed_by(wanted) { return false }
+
+  back_up(folder, old_text)
+
+  // The clock is read after all that may wait, so that nobody's grace is spent on that.
+  changed = state.changed_records(wanted, moment_of_change())
+
+  // This fails if a program that ignores the lock has written the file since it was read.
+  seen = Snapshot { bytes: copy old_text.bytes }
+  seen.replace_if_unchanged(quotas_path(folder), state.file.text_with(changed))
+  true
+}

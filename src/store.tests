@@ -1,0 +1,104 @@
+import file_details
+import system { FakeDisk }
+import tasks
+import ./changes { Limits }
+import ./helpers { sample_quotas, sample_usage, user }
+import ./quota { Limit }
+
+fn sample_disk() -> FakeDisk {
+  var disk = FakeDisk.new()
+  disk.files["box/quotas"] = copy sample_quotas.bytes
+  disk.files["box/usage"] = copy sample_usage.bytes
+  disk
+}
+
+with Fs, Disk, FileInfo, FileControl = sample_disk()
+
+fn lowered_for_ann(state: State) -> Wanted {
+  space = Limit(:at(1), :at(2), 1h) catch _ { panic("2 is above 1") }
+  Map.of_pairs([(user("ann"), Limits { ..state.limits(user("ann")), space })])
+}
+
+fn quotas() -> Text { io.read_text("box/quotas") }
+
+test "the backup is written before the quota file is replaced" {
+  expect update("box", lowered_for_ann)
+
+  // The backup gets its name by a rename, and the new quota file is the only draft that's
+  // published.
+  expect Disk.publish.calls.size == 1
+  expect before Disk.publish(_, _, _) {
+    any Fs.rename(_, to) returned :done {
+      to is :in_parent(_, path) and path.display() == "box/quotas.bak"
+    }
+  }
+
+  expect io.read_text("box/quotas.bak") == sample_quotas
+  expect quotas().contains("user ann  space 1B 2B 1h 2027")
+}
+
+test "if the backup fails, the quota file isn't replaced" {
+  Fs.rename.answer_next(:failed(each(system.FsError.full, :denied, :other)))
+  expect update("box", lowered_for_ann) fails io.Error { .. }
+  expect Disk.publish never called
+  expect quotas() == sample_quotas
+}
+
+test "after a power cut, the quota file is the old one, or else the backup is" {
+  for name in ["quotas", "usage"] { io.save("box/{name}", io.read("box/{name}")) }
+  cut_after = each(0..=20)
+  Disk.power_loss_after = cut_after
+  is_saved = update("box", lowered_for_ann) catch _ { false }
+  if cut_after == 0 { expect not is_saved }
+  if cut_after == 20 { expect is_saved }  // So no step was left out.
+  Disk.restart(each(0..10))
+
+  if is_saved or quotas() != sample_quotas {
+    expect load("box").limits(user("ann")).space.soft == :at(1)
+    expect io.read_text("box/quotas.bak") == sample_quotas
+  }
+}
+
+test "the backup is no easier to read than the quota file" {
+  io.save("box/quotas.bak", "older")
+  file_details.chmod("box/quotas", 0o640)
+  expect update("box", lowered_for_ann)
+  for name in ["quotas", "quotas.bak"] {
+    expect file_details.metadata("box/{name}", follow: true)?.mode == 0o640
+  }
+}
+
+test "with nothing to change, the last backup is kept" {
+  io.save("box/quotas.bak", "older")
+  expect not update("box", state => Map.of_pairs([(user("ann"), state.limits(user("ann")))]))
+  expect io.read_text("box/quotas.bak") == "older"
+}
+
+test "grace doesn't begin before the change, however long it took to decide" {
+  var decided_at = Clock.now()
+  expect update("box", state => {
+    expect tasks.sleep(1h + 300ms) is :woke
+    decided_at = Clock.now()
+    lowered_for_ann(state)
+  })
+
+  expect load("box").record(user("ann")).space.grace_start is some(start)
+    and decided_at <= start <= Clock.now() + 1s
+}
+
+test "a write by a program that ignores the lock isn't undone" {
+  expect update("box", state => {
+    io.save("box/quotas", "# restored\n")
+    lowered_for_ann(state)
+  }) fails io.Error { reason: :changed, .. }
+
+  expect quotas() == "# restored\n"
+}
+
+test "a mistake in either file is reported with the file's name" {
+  name = each("quotas", "usage")
+  io.save("box/{name}", "\nnonsense")
+  var reported = List<BadFile>()
+  _ = load("box") catch BadFile(bad) { reported.push(bad) }
+  expect reported is [bad] and bad.path.ends_with(name) and bad.problems[0].line_number == 2
+}
