@@ -2,6 +2,8 @@
 
 pub data Problem { line_number: Int, message: Text }
 
+pub data Problems { all: List<Problem> }
+
 // Why a line is refused. Whoever reads the whole text knows the line's number.
 pub data BadLine { message: Text }
 

@@ -1,0 +1,34 @@
+// A template is a file that holds one edit, to be made to many accounts.
+import ./accounts { Account }
+import ./changes { State, Wanted }
+import ./edits { Edit }
+import ./lines { Problem, Problems }
+
+pub fn parse(text: Str) -> Edit {
+  var template = Edit(), problems = List<Problem>()
+  for index, line in text.lines() {
+    words = lines.words_of(line)
+    if words.is_empty() { continue }
+    template.add_setting(words, index + 1) catch bad { problems.push(bad.at_index(index)) }
+  }
+
+  if not problems.is_empty() { fail Problems { all: problems } }
+  template
+}
+
+// Fails unless the template suits every one of the accounts.
+pub fn apply(template: Edit, state: State, accounts: [Account]) -> Wanted {
+  var wanted: Wanted = Map(), problems = List<Problem>()
+  for account in accounts {
+    wanted[account] = template.applied_to(state.limits(account)) catch refused {
+      for problem in refused.all {
+        problems.push(Problem { ..problem, message: "for {account}, {problem.message}" })
+      }
+
+      continue
+    }
+  }
+
+  if not problems.is_empty() { fail Problems { all: problems } }
+  wanted
+}
