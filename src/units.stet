@@ -106,3 +106,17 @@ pub fn period_text(period: GracePeriod) -> Text {
 }
 
 pub fn time_text(moment: Moment) -> Text { time.Timestamp.of(moment).text() }
+
+// Says when a grace period began, and when it ends or ended.
+pub fn grace_text(start: Moment, period: GracePeriod, now: Moment) -> Text {
+  end = start + period
+  ending = if end <= now {
+    "ran out {time_text(end)}"
+  } else if end.ms() > time.max_millis {
+    "ends after the year 9999"
+  } else {
+    "ends {time_text(end)}"
+  }
+
+  "began {time_text(start)}, {ending}"
+}

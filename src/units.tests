@@ -41,6 +41,14 @@ expect Resource.space.usage_text(1 << 30) == "1G"
 expect Resource.space.usage_text((1 << 30) + 1) == "about 1.01G"
 expect time_text(Moment.from_seconds(86_400)) == "1970-01-02T00:00:00Z"
 
+test "a grace period says when it ends" {
+  start = Moment.epoch()
+  began = "began 1970-01-01T00:00:00Z"
+  expect grace_text(start, 2h, start + 1h) == "{began}, ends 1970-01-01T02:00:00Z"
+  expect grace_text(start, 1h, start + 1h) == "{began}, ran out 1970-01-01T01:00:00Z"
+  expect grace_text(start, 24h * 9_000_000, start) == "{began}, ends after the year 9999"
+}
+
 test "a level reads back exactly" (resource: Resource, level: Level) {
   expect resource.parse_level(resource.level_text(level)) == level
 }

@@ -1,0 +1,60 @@
+// Tells the administrator what new limits will do.
+import ./changes { State, Wanted }
+import ./quota { Amount, Limit, Quota }
+import ./units { Resource }
+
+fn setting_lines(resource: Resource, was: Limit, next: Limit) -> List<Text> {
+  settings = [
+    ("soft", resource.level_text(was.soft), resource.level_text(next.soft)),
+    ("hard", resource.level_text(was.hard), resource.level_text(next.hard)),
+    ("grace", units.period_text(was.grace), units.period_text(next.grace)),
+  ]
+
+  settings
+    .filter(((_, from, to)) => from != to)
+    .map(((field, from, to)) => "{resource.name} {field}: {from} -> {to}")
+}
+
+fn quota_lines(
+  resource: Resource,
+  was: Quota,
+  next: Limit,
+  used: Amount,
+  now: Moment,
+) -> List<Text> {
+  if next == was.limit { return [] }
+  var report = setting_lines(resource, was.limit, next)
+  usage = "{resource.name}: {resource.usage_text(used)} in use"
+  match was.grace_effect(next, used) {
+    :untouched => {}
+    :begins =>
+      report.push("{usage}, so grace begins now, and lasts {units.period_text(next.grace)}")
+    :continues(start) => {
+      report.push("{usage}, still over; grace {units.grace_text(start, next.grace, now)}")
+    }
+    :ends => report.push("{usage}, within the soft level, so grace is cleared")
+  }
+
+  if next.hard.is_exceeded_by(used) {
+    report.push("warning: {usage}, above the hard level, so no more can be added")
+  }
+
+  report
+}
+
+// A paragraph for each account whose limits change.
+pub fn text(state: State, wanted: Wanted, now: Moment) -> Text {
+  var summary = ""
+  for account, limits in wanted {
+    was = state.record(account)
+    used = state.used(account)
+    report = Resource.all.flat_map(resource => {
+      quota_lines(resource, was.of(resource), limits.of(resource), used.of(resource), now)
+    })
+
+    if not report.is_empty() { summary.add("{account}\n") }
+    for line in report { summary.add("  {line}\n") }
+  }
+
+  summary
+}
