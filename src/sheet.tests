@@ -1,0 +1,73 @@
+import ./changes { Limits }
+import ./helpers { sample_now, sample_state, user }
+import ./quota { Level, Limit }
+import ./quota_file { QuotaFile, Record }
+
+fn read_for_ann_and_bo(text: Str) -> Wanted {
+  read(text, sample_state(), [user("ann"), user("bo")])
+}
+
+fn problems_of(text: Str) -> List<Text> {
+  _ = read_for_ann_and_bo(text) catch Problems(problems) {
+    return problems.all.map(problem => "{problem.line_number}: {problem.message}")
+  }
+
+  []
+}
+
+test "the text shows usage beside each limit, and when grace began" {
+  expect render(sample_state(), [user("bo")], sample_now) == """
+    {help}
+    user bo
+      space soft   1G          # 2G in use, which is over
+      space hard   3G          # 2G in use
+      space grace  7d          # began 2027-02-27T12:00:00Z, ends 2027-03-06T12:00:00Z
+      files soft   1000        # 10 in use
+      files hard   2000        # 10 in use
+      files grace  7d          # not begun
+
+    """
+}
+
+test "a start that no longer counts is shown as such" {
+  expect render(State { ..sample_state(), usage: Map() }, [user("bo")], sample_now)
+    .contains("# began 2027-02-27T12:00:00Z, but usage is back within the soft level\n")
+}
+
+test "only the accounts whose values were changed are returned" {
+  state = sample_state()
+  text = render(state, [user("ann"), user("bo")], sample_now)
+  edited = text.replace("soft   1G", "soft 512M").replace("5G", "5120M").replace("began", "x")
+  space = Limit(:at(512 << 20), :at(3 << 30), 168h)
+  expect read_for_ann_and_bo(edited)
+    == Map.of_pairs([(user("bo"), Limits { ..state.limits(user("bo")), space })])
+}
+
+test "text that's deleted changes nothing" {
+  expect read_for_ann_and_bo(each("", "user bo", "user ann\nspace hard 6G")).is_empty()
+}
+
+test "text that isn't changed changes nothing" (account: Account, a: Level, b: Level, hours: u16) {
+  limit = if a.is_above(b) { Limit(b, a, 1h * hours) } else { Limit(a, b, 1h * hours) }
+  record = Record { space: Quota { limit }, files: Quota { limit } }
+  file = QuotaFile.parse(QuotaFile.parse("").text_with(Map.of_pairs([(account, record)])))
+  state = State { file, usage: Map() }
+  expect read(render(state, [account], sample_now), state, [account]).is_empty()
+}
+
+test problems_of {
+  "space soft 1G"                            => [`1: expected a heading, such as "user NAME"`]
+  "user\nuser ann bo"                        => [`1: expected one name after "user"`, `2: expected one name after "user"`]
+  "user cy\nspace soft 9G"                   => ["1: user cy isn't being edited"]
+  "group ann"                                => ["1: group ann isn't being edited"]
+  "user ann\nuser bo\nuser ann"              => ["3: user ann is listed twice"]
+  "user ann\nfiles grace 1d\nfiles grace 2d" => ["3: files grace is set twice"]
+  "user ann\nspace soft unlimited"           => ["2: space hard (6G) is below space soft (unlimited)"]
+}
+
+test "mistakes are reported in the order of their lines" {
+  expect problems_of("user ann\nspace soft 7G\nuser bo\nspace soft 7G\nspace hard 8GG") == [
+    "2: space hard (6G) is below space soft (7G)",
+    `5: expected a size such as 500M or 1.5G, or unlimited, but found "8GG"`,
+  ]
+}
