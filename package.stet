@@ -2,4 +2,7 @@ stet 55 sha384:26ddffcae810c9e652173bd82c143449b901fbec22662ef3d37be99e9c436ea6b
 
 limits src/main.stet
   may read $--template
-  may edit $--dir, .
+  may edit $--dir, ., $TMPDIR, /tmp
+  may run sh -c *  // The shell starts the editor, as it does for git.
+
+  only src/editor may use programs

@@ -1,20 +1,22 @@
 import cli
+import exec { ExitStatus }
 import io
 import system
 import ./accounts { Account, Kind, Name }
 import ./changes { State, Wanted }
+import ./editor { Stopped }
 import ./lines { Problems }
 import ./store { BadFile }
 import ./summary
 import ./template
 
-// Edits the disk quotas of users or groups.
+// Edits the disk quotas of users or groups, in the editor that VISUAL or EDITOR names.
 data Options {
   names: Names,
-  dir: cli.File?,      // the folder with the files "quotas" and "usage" (default: this one)
-  group: Bool,         // the names are groups, and not users
-  new: Bool,           // accept names that are in neither file
-  template: cli.File,  // apply the settings in this file
+  dir: cli.File?,       // the folder with the files "quotas" and "usage" (default: this one)
+  group: Bool,          // the names are groups, and not users
+  new: Bool,            // accept names that are in neither file
+  template: cli.File?,  // apply the settings in this file, and open no editor
 }
 
 type Names = List<Name> where it.size > 0
@@ -59,14 +61,51 @@ fn apply_template(options: Options, folder: Path, path: Path) {
   }
 }
 
+fn edit_by_hand(options: Options, folder: Path) {
+  shown = store.load(folder)
+  wanted = editor.ask(shown, chosen_accounts(options, shown))
+  commit(folder, _ => copy wanted)
+}
+
+fn run(options: Options) {
+  folder = options.dir?.path() else "."
+  if options.template is some(file) {
+    apply_template(options, folder, file.path())
+  } else {
+    edit_by_hand(options, folder)
+  }
+}
+
 fn complain(message: Str) { Log.line("editquota: {system.unquoted_line(message)}") }
+
+fn ending_text(status: ExitStatus) -> Text {
+  match status {
+    :exited(code) => "exited with code {code}"
+    :killed(signal) => "was killed by signal {signal}"
+    else => "couldn't be run ({status})"
+  }
+}
+
+fn complain_of_editor(stopped: Stopped) {
+  match stopped {
+    :no_editor => complain("set VISUAL or EDITOR to the editor that you want")
+    :editor_failed(status, draft) => {
+      complain("the editor {ending_text(status)}, so nothing was changed")
+      if draft is some(path) { complain("your text is in {path.display()}") }
+    }
+    :gave_up(problems) => {
+      for problem in problems { complain("line {problem.line_number}: {problem.message}") }
+      complain("the text still has errors, so nothing was changed")
+    }
+  }
+}
 
 fn main() -> u8 {
   options = cli.read<Options>("editquota") catch e { return cli.report(e) }
-  folder = options.dir?.path() else "."
-  apply_template(options, folder, options.template.path()) catch failure {
+  run(options) catch failure {
     match failure {
       io.Error(e) => complain(e.unquoted())
+      Stopped(stopped) => complain_of_editor(stopped)
       BadFile(file) => for problem in file.problems {
         complain("{file.path}:{problem.line_number}: {problem.message}")
       }

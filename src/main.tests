@@ -1,13 +1,46 @@
 // These tests run the real main on a simulated machine.
+import io
+import tasks
 import server/scenarios { CommandResult, read_file, remove_file, run_command, write_file }
 import ./helpers { sample_quotas, sample_usage }
 
 const saved = "Saved. The old quota file is in ./quotas.bak.\n"
 
+// Plays the editor, which takes a minute. When it's opened for the nth time, it copies the text to
+// seen/n, and follows the lines of keys/n, which are `OLD => NEW` or `quit with an error`.
+fn fake_editor(_program: Str) -> u8 {
+  file = Env.get("APP_FILE") else panic("the editor wasn't given a file")
+  path: Path = "{file}"
+  {
+    var text = io.read_text(path)
+    io.make_folders("seen")
+    round = io.list_names("seen").size + 1
+    io.save("seen/{round}", text)
+    _ = tasks.sleep(1m)
+    keys = io.read_text("keys/{round}") catch io.Error { reason: :missing, .. } { "" }
+    for line in keys.lines() {
+      if line == "quit with an error" { return 1 }
+      (from, some(to)) = line.cut_text(" => ") else panic("unknown keys: {line}")
+      text = text.replace(from, to)
+      io.save(path, text)
+    }
+  } catch e {
+    panic("the fake editor failed: {e}")
+  }
+
+  0
+}
+
+fn type_in_editor(rounds: [Str]) {
+  for index, keys in rounds { write_file("keys/{index + 1}", keys) }
+}
+
 fn with_tool(scene: fn()) {
   scenarios.run(
     main,
     autostart: false,
+    settings: ["EDITOR=fake"],
+    other_programs: fake_editor,
     files: [("quotas", sample_quotas), ("usage", sample_usage), ("tight", "space soft 1.5G\n")],
     scene,
   )
@@ -90,4 +123,97 @@ test "a name that couldn't be read back is refused" with scenarios {
   with_tool(() => {
     expect run_command("--new -t tight {each("", "''", "'a b'", "'a#b'", "'a\nb'")}").exit_code == 2
   })
+}
+
+test "an edit changes one user, and leaves the other's line alone" with scenarios {
+  with_tool(() => {
+    type_in_editor(["soft   5G => soft 3G"])
+    expect run_command("ann bo") == CommandResult {
+      stdout: """
+        user ann
+          space soft: 5G -> 3G
+          space: 4G in use, so grace begins now, and lasts 7d
+        {saved}
+        """,
+    }
+
+    // Grace begins when the editor has closed, a minute after the command started.
+    expect read_file("quotas") == sample_quotas.replace(
+      "user ann     space 5G 6G 7d -                     files",
+      "user ann  space 3G 6G 7d 2027-03-01T09:01:01Z  files",
+    )
+
+    expect read_file("quotas.bak") == sample_quotas
+    expect read_file("seen/2") is none
+  })
+}
+
+test "closing the editor with no change writes nothing" with scenarios {
+  with_tool(() => {
+    expect run_command(each("ann bo cy", "-g staff")) == CommandResult { stdout: "No changes.\n" }
+    expect read_file("quotas") == sample_quotas and read_file("quotas.bak") is none
+  })
+}
+
+fn marked_lines(round: Int) -> List<Text> {
+  seen = read_file("seen/{round}") else panic("the editor wasn't opened {round} times")
+  rows = seen.lines()
+  var marked = List<Text>()
+  for at in 1..rows.size {
+    if rows[at].starts_with("#!") { marked.push("{rows[at - 1].cut('#').0.trim()} {rows[at]}") }
+  }
+
+  marked
+}
+
+test "the editor reopens with the errors marked, until none is left" with scenarios {
+  with_tool(() => {
+    type_in_editor([
+      "soft   5G => soft 7G\nsoft   1G => soft 2.5G\nhard   3G => hard lots",
+      "hard lots => hard 4G",
+      "hard   6G => hard 8G",
+    ])
+
+    expect run_command("ann bo").exit_code == 0
+    too_low = "space hard   6G #! ERROR: space hard (6G) is below space soft (7G)"
+    expect marked_lines(2) == [
+      too_low,
+      `space hard lots #! ERROR: expected a size such as 500M or 1.5G, or unlimited, but found "lots"`,
+    ]
+
+    expect marked_lines(3) == [too_low]
+    expect read_file("seen/3") is some(seen)
+      and seen.starts_with("#! Nothing is saved yet. Fix the 1 error below")
+    expect line_of("user ann") == "user ann  space 7G 8G 7d -  files 1000 2000 7d -"
+    expect line_of("user bo") == "user bo  space 2.5G 4G 7d -  files 1000 2000 7d -  # warned"
+  })
+}
+
+test "leaving the errors as they are gives up" with scenarios {
+  with_tool(() => {
+    type_in_editor(["soft   5G => soft 7G\nsoft   1G => soft 2G"])
+    expect_refusal("ann bo", [
+      "line 7: space hard (6G) is below space soft (7G)",
+      "the text still has errors, so nothing was changed",
+    ])
+
+    expect read_file("seen/2") is not none and read_file("seen/3") is none
+  })
+}
+
+test "an editor that fails, or isn't set, changes nothing" with scenarios {
+  with_tool(() => {
+    expect_refusal("EDITOR= ann", ["set VISUAL or EDITOR to the editor that you want"])
+    type_in_editor(["quit with an error", "soft   5G => soft 3G\nquit with an error"])
+    expect_refusal("ann", ["the editor exited with code 1, so nothing was changed"])
+    expect draft_of(run_command("ann")).contains("soft 3G")
+    expect read_file("quotas") == sample_quotas
+  })
+}
+
+// The text that a failed command says it has kept.
+fn draft_of(outcome: CommandResult) -> Text {
+  expect outcome.exit_code == 1
+  (_, some(path)) = outcome.stderr.cut_text("editquota: your text is in ") else return ""
+  read_file(path.trim()) else ""
 }
