@@ -38,6 +38,14 @@ pub fn State.is_changed_by(self, wanted: Wanted) -> Bool {
   wanted.any((account, limits) => limits != @limits(account))
 }
 
+// The accounts for which saving `wanted`, which was chosen while looking at `shown`, would undo a
+// change of limits that somebody else has made since.
+pub fn State.conflicts(self, shown: State, wanted: Wanted) -> List<Account> {
+  wanted.keys().filter(account => {
+    @limits(account) != shown.limits(account) and @limits(account) != wanted[account]
+  })
+}
+
 // The records that differ once the wanted limits are set at `now`.
 pub fn State.changed_records(self, wanted: Wanted, now: Moment) -> Map<Account, Record> {
   // A record changes if, and only if, its account is given other limits.

@@ -1,5 +1,6 @@
 // Runs the administrator's editor until the text is valid, or they give up.
 import exec { ExitStatus }
+import file_changes
 import io
 import user
 import ./accounts { Account }
@@ -7,11 +8,10 @@ import ./changes { State, Wanted }
 import ./lines { Problem, Problems }
 import ./sheet
 
-// `draft` is the file that holds what was saved before the editor failed.
-pub type Stopped =
-  | no_editor
-  | editor_failed(status: ExitStatus, draft: Path?)
-  | gave_up(problems: List<Problem>)
+pub type Stopped = no_editor | editor_failed(ExitStatus) | gave_up(List<Problem>)
+
+// The latest text that the administrator saved, which they shouldn't have to type again.
+pub type Draft = nothing | in_memory(Text) | in_file(Path)
 
 const mark = "#!"
 
@@ -34,25 +34,46 @@ fn with_marks(text: Str, problems: [Problem]) -> Text {
   marked
 }
 
-fn run_editor(text: Str) -> Text {
+// Returns the edited text, without its marks.
+fn run_editor(text: Str, edit draft: Draft) -> Text {
   match user.any_editor(text, io.temp_folder(), ".quota") {
-    :saved(edited) => edited
+    :saved(edited) => {
+      if edited != text { draft = :in_memory(edited) }
+      without_marks(edited)
+    }
     :no_editor => fail Stopped.no_editor
-    :failed(status) => fail Stopped.editor_failed(status, none)
-    :draft_left(draft, status) => fail Stopped.editor_failed(status, draft)
+    :failed(status) => fail Stopped.editor_failed(status)
+    :draft_left(path, status) => {
+      draft = :in_file(path)
+      fail Stopped.editor_failed(status)
+    }
   }
 }
 
 // Returns the limits that the administrator changed.
-pub fn ask(shown: State, accounts: [Account]) -> Wanted {
-  var text = without_marks(run_editor(sheet.render(shown, accounts, Clock.now())))
+pub fn ask(shown: State, accounts: [Account], edit draft: Draft) -> Wanted {
+  var text = run_editor(sheet.render(shown, accounts, Clock.now()), edit draft)
   loop {
     return sheet.read(text, shown, accounts) catch Problems(problems) {
       // Without this way out, an editor that's a script would be run for ever.
-      corrected = without_marks(run_editor(with_marks(text, problems.all)))
+      corrected = run_editor(with_marks(text, problems.all), edit draft)
       if corrected == text { fail Stopped.gave_up(problems.all) }
       text = corrected
       continue
+    }
+  }
+}
+
+// Makes sure that the draft, if there is one, is in a file, and returns that file's name.
+pub fn Draft.keep(self) -> Text? {
+  match self {
+    :nothing => none
+    :in_file(path) => path.display()
+    :in_memory(text) => {
+      folder = io.temp_folder()
+      (name, file) = file_changes.create_temp(folder)
+      file.add(text)
+      "{folder.display()}/{name}"
     }
   }
 }

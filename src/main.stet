@@ -4,7 +4,7 @@ import io
 import system
 import ./accounts { Account, Kind, Name }
 import ./changes { State, Wanted }
-import ./editor { Stopped }
+import ./editor { Draft, Stopped }
 import ./lines { Problems }
 import ./store { BadFile }
 import ./summary
@@ -26,6 +26,7 @@ Options is cli.Cli {
 }
 
 data Unknown { accounts: List<Account> }
+data Conflict { accounts: List<Account> }
 
 // The accounts that were named, each once. A name that's in neither file is most likely a typo.
 fn chosen_accounts(options: Options, state: State) -> List<Account> {
@@ -61,18 +62,24 @@ fn apply_template(options: Options, folder: Path, path: Path) {
   }
 }
 
-fn edit_by_hand(options: Options, folder: Path) {
+// No lock is held while the editor is open. So the files are read again afterward, and grace is
+// judged by the usage and the grace starts that they have then.
+fn edit_by_hand(options: Options, folder: Path, edit draft: Draft) {
   shown = store.load(folder)
-  wanted = editor.ask(shown, chosen_accounts(options, shown))
-  commit(folder, _ => copy wanted)
+  wanted = editor.ask(shown, chosen_accounts(options, shown), edit draft)
+  commit(folder, latest => {
+    conflicts = latest.conflicts(shown, wanted)
+    if not conflicts.is_empty() { fail Conflict { accounts: conflicts } }
+    wanted
+  })
 }
 
-fn run(options: Options) {
+fn run(options: Options, edit draft: Draft) {
   folder = options.dir?.path() else "."
   if options.template is some(file) {
     apply_template(options, folder, file.path())
   } else {
-    edit_by_hand(options, folder)
+    edit_by_hand(options, folder, edit draft)
   }
 }
 
@@ -89,10 +96,7 @@ fn ending_text(status: ExitStatus) -> Text {
 fn complain_of_editor(stopped: Stopped) {
   match stopped {
     :no_editor => complain("set VISUAL or EDITOR to the editor that you want")
-    :editor_failed(status, draft) => {
-      complain("the editor {ending_text(status)}, so nothing was changed")
-      if draft is some(path) { complain("your text is in {path.display()}") }
-    }
+    :editor_failed(status) => complain("the editor {ending_text(status)}, so nothing was changed")
     :gave_up(problems) => {
       for problem in problems { complain("line {problem.line_number}: {problem.message}") }
       complain("the text still has errors, so nothing was changed")
@@ -100,9 +104,18 @@ fn complain_of_editor(stopped: Stopped) {
   }
 }
 
+fn report_draft(draft: Draft) {
+  kept = draft.keep() catch e {
+    return complain("your text couldn't be kept: {e.unquoted()}")
+  }
+
+  if kept is some(path) { complain("your text is in {path}") }
+}
+
 fn main() -> u8 {
   options = cli.read<Options>("editquota") catch e { return cli.report(e) }
-  run(options) catch failure {
+  var draft = Draft.nothing
+  run(options, edit draft) catch failure {
     match failure {
       io.Error(e) => complain(e.unquoted())
       Stopped(stopped) => complain_of_editor(stopped)
@@ -112,8 +125,12 @@ fn main() -> u8 {
       Unknown(unknown) => for account in unknown.accounts {
         complain("{account} has no quota and no usage. If the name is right, add --new")
       }
+      Conflict(conflict) => for account in conflict.accounts {
+        complain("somebody else changed the limits of {account} meanwhile, so nothing was changed")
+      }
     }
 
+    report_draft(draft)
     return 1
   }
 

@@ -1,7 +1,9 @@
 // These tests run the real main on a simulated machine.
 import io
 import tasks
-import server/scenarios { CommandResult, read_file, remove_file, run_command, write_file }
+import server/scenarios {
+  CommandResult, read_file, remove_file, run_command, start_command, write_file,
+}
 import ./helpers { sample_quotas, sample_usage }
 
 const saved = "Saved. The old quota file is in ./quotas.bak.\n"
@@ -192,11 +194,14 @@ test "the editor reopens with the errors marked, until none is left" with scenar
 test "leaving the errors as they are gives up" with scenarios {
   with_tool(() => {
     type_in_editor(["soft   5G => soft 7G\nsoft   1G => soft 2G"])
-    expect_refusal("ann bo", [
-      "line 7: space hard (6G) is below space soft (7G)",
-      "the text still has errors, so nothing was changed",
-    ])
+    outcome = run_command("ann bo")
+    expect outcome.stderr.lines()[..2] == [
+      "editquota: line 7: space hard (6G) is below space soft (7G)",
+      "editquota: the text still has errors, so nothing was changed",
+    ]
 
+    expect draft_of(outcome).contains("soft 7G")
+    expect read_file("quotas") == sample_quotas and read_file("quotas.bak") is none
     expect read_file("seen/2") is not none and read_file("seen/3") is none
   })
 }
@@ -216,4 +221,51 @@ fn draft_of(outcome: CommandResult) -> Text {
   expect outcome.exit_code == 1
   (_, some(path)) = outcome.stderr.cut_text("editquota: your text is in ") else return ""
   read_file(path.trim()) else ""
+}
+
+// Lowers ann's soft level to 3G in the editor, and calls `meanwhile` while that's open.
+fn lower_ann_during(meanwhile: fn()) -> CommandResult {
+  type_in_editor(["soft   5G => soft 3G"])
+  process = start_command("ann bo")
+  scenarios.wait(30s)
+  meanwhile()
+  exit_code = process.wait_for_exit(5m) else panic("the command didn't end")
+  CommandResult { exit_code, stdout: process.stdout(), stderr: process.stderr() }
+}
+
+test "a change to another user while the editor is open is kept" with scenarios {
+  with_tool(() => {
+    expect lower_ann_during(() => { expect run_command("-t tight bo").exit_code == 0 }).exit_code
+      == 0
+    expect line_of("user ann").contains("space 3G 6G")
+    expect line_of("user bo").contains("space 1.5G 3G")
+  })
+}
+
+test "a change to the same user isn't overwritten, and the text is kept" with scenarios {
+  with_tool(() => {
+    outcome = lower_ann_during(() => { expect run_command("-t tight ann").exit_code == 0 })
+    expect outcome.stderr.starts_with("editquota: somebody else changed the limits of user ann")
+    expect draft_of(outcome).contains("soft 3G")
+    expect line_of("user ann").contains("space 1.5G 6G")
+  })
+}
+
+test "grace goes by the usage when the editor closes" with scenarios {
+  with_tool(() => {
+    expect lower_ann_during(() => write_file("usage", "user ann 3G 800")).exit_code == 0
+    expect line_of("user ann").contains("space 3G 6G 7d -")
+  })
+}
+
+test "a grace period that began while the editor was open keeps its start" with scenarios {
+  with_tool(() => {
+    outcome = lower_ann_during(() => {
+      write_file("usage", "user ann 5.5G 800")
+      write_file("quotas", sample_quotas.replace("6G 7d -", "6G 7d 2027-03-01T09:00:20Z"))
+    })
+
+    expect outcome.exit_code == 0
+    expect line_of("user ann").contains("space 3G 6G 7d 2027-03-01T09:00:20Z")
+  })
 }
