@@ -1,8 +1,10 @@
 // These tests run the real main on a simulated machine.
 import io
 import tasks
+import time
 import server/scenarios {
-  CommandResult, read_file, remove_file, run_command, start_command, write_file,
+  CommandResult, check_all_or_nothing, check_concurrent, read_file, remove_file, run_command,
+  start_command, write_file,
 }
 import ./helpers { sample_quotas, sample_usage }
 
@@ -267,5 +269,75 @@ test "a grace period that began while the editor was open keeps its start" with 
 
     expect outcome.exit_code == 0
     expect line_of("user ann").contains("space 3G 6G 7d 2027-03-01T09:00:20Z")
+  })
+}
+
+// None of these begins a grace period, whose time would depend on the order.
+table Concurrent | arguments: Str {
+  raise_ann      | "-t roomy ann"
+  raise_both     | "-t roomy bo cy"
+  lengthen       | "-t patient ann bo"
+}
+
+test "two commands at once act as if one ran after the other" with scenarios {
+  with_tool(() => {
+    write_file("roomy", "space soft 10G\nspace hard 12G")
+    write_file("patient", "files grace 30d")
+    check_concurrent(each(Concurrent.all).arguments, each(Concurrent.all).arguments)
+  })
+}
+
+test "whatever fails, the quota file is the old one or the new one" with scenarios {
+  with_tool(() => {
+    write_file("roomy", "space soft 10G\nspace hard 12G")
+    check_all_or_nothing("-t roomy ann bo cy", ignored_files: ["quotas.bak", "quotas.bak.new"])
+  })
+}
+
+type Small = Int where 0 <= it <= 4
+type Step = use(Small) | set(soft: Small, hard: Small?)
+type Steps = List<Step> where it.size <= 8
+
+// `start` is the earliest and the latest time at which the running grace period may have begun.
+data Model { soft: Int = 2, hard: Int = 4, used: Int = 0, start: (Moment, Moment)? = none }
+
+test "a series of edits agrees with a model of the spec" (steps: Steps) with scenarios {
+  with_tool(() => {
+    bystander = "user bo\tspace 0 0 60m 2001-01-01T01:00:00+01:00 files 9 9 0s - \r\n"
+    write_file("quotas", "user ann space 0 0 0s - files 2 4 7d -\n{bystander}")
+    var model = Model {}
+    for step in steps {
+      scenarios.wait(10s)
+      match step {
+        :use(count) => model.used = count
+        :set(soft, new_hard) => {
+          write_file("usage", "user ann 0 {model.used}")
+          write_file("step", "files soft {soft}\n{new_hard.map(n => "files hard {n}") else ""}")
+          began = Clock.now()
+          exit_code = run_command("-t step ann").exit_code
+          hard = new_hard else model.hard
+          expect exit_code == if hard < soft { 1 } else { 0 }
+          if hard >= soft and (soft, hard) != (model.soft, model.hard) {
+            if model.used <= soft {
+              model.start = none
+            } else if model.used <= model.soft or model.start is none {
+              model.start = (began, Clock.now() + 1s)
+            }
+
+            model = Model { ..model, soft, hard }
+          }
+        }
+      }
+
+      expect line_of("user ann").words().list() is [.., soft, hard, "7d", start]
+        and soft == "{model.soft}"
+        and hard == "{model.hard}"
+        and match model.start {
+          some((earliest, latest)) => time.parse(start) is some(at) and earliest <= at <= latest
+          none => start == "-"
+        }
+
+      expect read_file("quotas") is some(quotas) and quotas.ends_with("\n{bystander}")
+    }
   })
 }

@@ -46,8 +46,8 @@ fn back_up(folder: Path, contents: [u8]) {
 fn moment_of_change() -> Moment { Clock.now().round_up(1s) }
 
 // Sets the limits that `decide` chooses from the latest state, while other runs wait. Returns
-// false, and touches neither the quota file nor its backup, if those are the limits that it already
-// has.
+// false, and rewrites neither the quota file nor its backup, if those are the limits that it
+// already has.
 pub fn update<E>(folder: Path, decide: fn(State) -> Wanted fails E) -> Bool {
   // The quota file is only replaced once the contents that it's expected to have are backed up.
   claim before Snapshot.replace_if_unchanged(seen, _, _, _) {
@@ -63,7 +63,11 @@ pub fn update<E>(folder: Path, decide: fn(State) -> Wanted fails E) -> Bool {
   old_text = io.read_text(quotas_path(folder))
   state = state_of(folder, old_text)
   wanted = decide(state)
-  if not state.is_changed_by(wanted) { return false }
+  if not state.is_changed_by(wanted) {
+    // An earlier run may have made this same change, and been stopped before it was durable.
+    io.sync_parent(quotas_path(folder))
+    return false
+  }
 
   back_up(folder, old_text)
 
