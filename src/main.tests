@@ -280,6 +280,7 @@ table Concurrent | arguments: Str {
 }
 
 test "two commands at once act as if one ran after the other" with scenarios {
+  set_time_limit(120s)
   with_tool(() => {
     write_file("roomy", "space soft 10G\nspace hard 12G")
     write_file("patient", "files grace 30d")
