@@ -10,6 +10,10 @@ import ./store { BadFile }
 import ./summary
 import ./template
 
+// Apart from the editor's temporary files, everything is written by the function that backs up
+// first.
+claim never uses files except [files.read, store.update, editor.run_editor, Draft.keep]
+
 // Edits the disk quotas of users or groups, in the editor that VISUAL or EDITOR names.
 data Options {
   names: Names,

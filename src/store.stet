@@ -54,6 +54,14 @@ pub fn update<E>(folder: Path, decide: fn(State) -> Wanted fails E) -> Bool {
     last back_up(_, contents) returned _ and seen.bytes == contents
   }
 
+  claim never uses files except [
+    files.read,
+    io.lock,
+    io.sync_parent,
+    back_up,
+    Snapshot.replace_if_unchanged,
+  ]
+
   // The time that new grace periods get is no earlier than the clock's latest reading.
   claim before State.changed_records(_, _, now) {
     last Clock.now returned reading and reading <= now
