@@ -10,6 +10,8 @@ pub type Name = Text
 
 fn is_name_char(c: Char) -> Bool { c != '#' and not c.is_space() and not c.is_unsafe_to_print() }
 
+pub proof fn name_is_on_one_line(name: Name) { claim not name.has('\n') }
+
 pub data Account { kind: Kind, name: Name }
 
 pub Account is Shown {

@@ -1,6 +1,8 @@
 // The quota file, which has a line for each account:
 //
 //     user ann  space 5G 6G 7d 2027-01-03T09:00:00Z  files 1000 unlimited 7d -
+part proofs/quota_file
+
 import time
 import ./accounts { Account }
 import ./lines { BadLine, unexpected }
@@ -10,10 +12,32 @@ import ./units { ByResource, Resource }
 pub type Record = ByResource<Quota>
 
 // `account` is none for a comment or a blank line.
-data Line { text: Text, account: Account? }
+type Line { text: Text, account: Account? }
+  claim not @text.has('\n')
+  claim if @account is some(account) { is_line_of(@text, account) }
 
 // It keeps the text of each line, so that a record that isn't changed is never rewritten.
 pub type QuotaFile { lines: List<Line>, pub readonly records: Map<Account, Record> }
+
+// The lines that were read, without their line feeds.
+pub spec fn QuotaFile.source_lines(self) -> [[u8]] { @lines.map(line => line.text.bytes) }
+
+// Whether the line begins with this account's kind and name.
+pub spec fn is_line_of(line: [u8], account: Account) -> Bool {
+  words = line.cut('#').0.word_list()
+  words.size >= 2 and words[0] == account.kind.name and words[1] == account.name
+}
+
+// Every line is in `written`, byte for byte and with the same line number, unless it's the line of
+// a changed account. An empty last line is just the end of the file, where new accounts go.
+pub spec fn keeps_other_lines(was: [[u8]], written: [u8], changed: Map<Account, Record>) -> Bool {
+  next = written.parts('\n')
+  next.size >= was.size and every index, line in was {
+    next[index] == line
+      or (line.size == 0 and index == was.size - 1)
+      or any account, _ in changed { is_line_of(line, account) }
+  }
+}
 
 const layout = "user|group NAME space SOFT HARD GRACE START files SOFT HARD GRACE START"
 const no_start = "-"
@@ -44,6 +68,9 @@ fn parse_record(words: [Str]) -> (Account, Record) {
 }
 
 fn QuotaFile.add_line(edit self, text: Str) {
+  proved require not text.has('\n')
+  claim if succeeds { @source_lines() == (old self).source_lines() + [text.bytes] }
+
   words = lines.words_of(text)
   if words.is_empty() {
     @lines.push(Line { text, account: none })
@@ -58,6 +85,8 @@ fn QuotaFile.add_line(edit self, text: Str) {
 
 // Fails with the first line's Problem.
 pub fn QuotaFile.parse(text: Str) -> QuotaFile {
+  claim if succeeds { result.source_lines() == text.parts('\n') }
+
   var file = QuotaFile { lines: [], records: Map() }
   for index, line in text.split('\n').list() {
     file.add_line(line) catch bad { fail bad.at_index(index) }
@@ -67,6 +96,8 @@ pub fn QuotaFile.parse(text: Str) -> QuotaFile {
 }
 
 fn quota_text(resource: Resource, record: Record) -> Text {
+  claim not result.has('\n')
+
   Quota { limit, grace_start } = record.of(resource)
   levels = "{resource.level_text(limit.soft)} {resource.level_text(limit.hard)}"
   start = grace_start.map(start => units.time_text(start)) else no_start
@@ -74,6 +105,9 @@ fn quota_text(resource: Resource, record: Record) -> Text {
 }
 
 fn record_text(account: Account, record: Record) -> Text {
+  claim not result.has('\n')
+
+  proof accounts.name_is_on_one_line(account.name)
   "{account}  {quota_text(:space, record)}  {quota_text(:files, record)}"
 }
 
@@ -86,6 +120,7 @@ fn Line.text_with(self, changed: Map<Account, Record>) -> Text {
 fn QuotaFile.lines_with(self, changed: Map<Account, Record>) -> List<Text> {
   // Every line stays in its place, and is the same as before unless its account was changed.
   claim result.size == @lines.size
+  claim every text in result { not text.has('\n') }
   claim every index, line in @lines {
     result[index] == line.text or (line.account is some(account) and changed.has(account))
   }
@@ -95,11 +130,20 @@ fn QuotaFile.lines_with(self, changed: Map<Account, Record>) -> List<Text> {
 
 // The whole file, with these records in place of the old ones. New accounts go at the end.
 pub fn QuotaFile.text_with(self, changed: Map<Account, Record>) -> Text {
-  var text = @lines_with(changed).join("\n")
+  claim keeps_other_lines(@source_lines(), result, changed)
+
+  new_lines = @lines_with(changed)
+  var text = new_lines.join("\n")
+  spec rows = new_lines.map(line => line.bytes)
+  proof join_splits_back(rows)
   for account, record in changed {
+    invariant begins_with_lines(text, rows)
+
     if @records.has(account) { continue }
+    line = record_text(account, record)
+    proof added_line_keeps_lines(text, line, rows)
     if not text.is_empty() and not text.ends_with("\n") { text.add("\n") }
-    text.add("{record_text(account, record)}\n")
+    text.add("{line}\n")
   }
 
   text

@@ -36,6 +36,25 @@ test "a changed record keeps its place and its comment" {
     == "# Quotas\r\n\nuser ann  {small_text}  # the boss\r\n{staff_line}"
 }
 
+test "an untouched line keeps its white space" {
+  body = each("", "# a comment", staff_line, "{staff_line}\t#  a comment")
+  untouched = each("", "  ", "\t") + body + each("", " \t", "\r")
+  changed = Map.of_pairs([(user("ann"), small_record()), (user("bo"), small_record())])
+  ann = "user ann  {small_text}"
+  bo = "user bo  {small_text}"
+  expect QuotaFile.parse("{untouched}\n{ann_line}").text_with(changed)
+    == "{untouched}\n{ann}\n{bo}\n"
+  expect QuotaFile.parse("{ann_line}\n{untouched}\n").text_with(changed)
+    == "{ann}\n{untouched}\n{bo}\n"
+}
+
+test "a rewritten line keeps a grace start, to the microsecond" {
+  start = each("0000-01-01T00:00:00Z", "1969-12-31T23:59:59.5Z", "9999-12-31T23:59:59.999999Z")
+  line = "user ann  space 1B 2B 1h {start}  files 3 4 2h 2027-01-03T09:00:00Z"
+  file = QuotaFile.parse(line)
+  expect file.text_with(file.records) == line
+}
+
 test "a new account gets a line of its own at the end" {
   changed = Map.of_pairs([(user("bo"), small_record())])
   expect QuotaFile.parse("").text_with(changed) == "user bo  {small_text}\n"
@@ -62,12 +81,14 @@ fn second_line_problem(line: Str) -> Text {
 }
 
 test second_line_problem {
-  staff_line                                => "group ann is listed twice"
-  "user bo space 1 2 1h -"                  => "expected {layout}"
-  "person bo space 1 2 1h - files 1 2 1h -" => `expected "user" or "group", but found "person"`
-  "user bo files 1 2 1h - space 1 2 1h -"   => `expected "space", but found "files"`
-  "user bo space 2K 1K 1h - files 1 2 1h -" => "space hard (1K) is below space soft (2K)"
-  "user bo space 1 2 1h - files 1K 2 1h -"  => `expected a whole number of files, or unlimited, but found "1K"`
-  "user bo space 1 2 1 - files 1 2 1h -"    => `expected a period such as 7d, 12h, 30m or 0s, but found "1"`
-  "user bo space 1 2 1h now files 1 2 1h -" => `expected a time such as 2027-01-03T09:00:00Z, or -, but found "now"`
+  staff_line                                    => "group ann is listed twice"
+  "user bo space 1 2 1h -"                      => "expected {layout}"
+  "{staff_line} 7d"                             => "expected {layout}"
+  "user b\u{7f}o space 1 2 1h - files 1 2 1h -" => "expected a name, but found \"b\u{7f}o\""
+  "person bo space 1 2 1h - files 1 2 1h -"     => `expected "user" or "group", but found "person"`
+  "user bo files 1 2 1h - space 1 2 1h -"       => `expected "space", but found "files"`
+  "user bo space 2K 1K 1h - files 1 2 1h -"     => "space hard (1K) is below space soft (2K)"
+  "user bo space 1 2 1h - files 1K 2 1h -"      => `expected a whole number of files, or unlimited, but found "1K"`
+  "user bo space 1 2 1 - files 1 2 1h -"        => `expected a period such as 7d, 12h, 30m or 0s, but found "1"`
+  "user bo space 1 2 1h now files 1 2 1h -"     => `expected a time such as 2027-01-03T09:00:00Z, or -, but found "now"`
 }

@@ -76,6 +76,8 @@ pub fn Resource.read_level(self, word: Str) -> Level {
 
 // The text is exact, so it reads back as the same level.
 pub fn Resource.level_text(self, level: Level) -> Text {
+  claim not result.has('\n')
+
   :at(amount) = level else return "unlimited"
   match self {
     :space => exact_size(amount)
@@ -99,13 +101,19 @@ pub fn read_period(word: Str) -> GracePeriod {
 }
 
 pub fn period_text(period: GracePeriod) -> Text {
+  claim not result.has('\n')
+
   if period == 0s { return "0s" }
   unit = PeriodUnit.all.first_where(unit => period.round_down(unit.length) == period)
     else panic("a grace period is in whole seconds")
   "{period / unit.length}{unit.symbol}"
 }
 
-pub fn time_text(moment: Moment) -> Text { time.Timestamp.of(moment).text() }
+pub fn time_text(moment: Moment) -> Text {
+  claim not result.has('\n')
+
+  time.Timestamp.of(moment).text()
+}
 
 // Says when a grace period began, and when it ends or ended.
 pub fn grace_text(start: Moment, period: GracePeriod, now: Moment) -> Text {
