@@ -272,6 +272,24 @@ test "a grace period that began while the editor was open keeps its start" with 
   })
 }
 
+test "neither a slow backup nor a wait for the lock is spent from the grace" with scenarios {
+  with_tool(() => {
+    scenarios.set_disk_fault(:slow(1m))
+    first = start_command("-t tight bo")
+    scenarios.wait(1s)
+    second = start_command("-t tight ann")
+    expect first.wait_for_exit(1h) == 0
+
+    // The second run's backup is the file that the first run saved.
+    expect scenarios.becomes_true(1h, () => read_file("quotas.bak") != sample_quotas)
+    backed_up = Clock.now()
+    expect second.wait_for_exit(1h) == 0
+    expect line_of("user ann").words().get(6) is some(word)
+      and time.parse(word) is some(start)
+      and backed_up <= start <= Clock.now()
+  })
+}
+
 // None of these begins a grace period, whose time would depend on the order.
 table Concurrent | arguments: Str {
   raise_ann      | "-t roomy ann"

@@ -62,10 +62,13 @@ pub fn update<E>(folder: Path, decide: fn(State) -> Wanted fails E) -> Bool {
     Snapshot.replace_if_unchanged,
   ]
 
-  // The time that new grace periods get is no earlier than the clock's latest reading.
+  // The time that new grace periods get is within a second after the clock's latest reading.
   claim before State.changed_records(_, _, now) {
-    last Clock.now returned reading and reading <= now
+    last Clock.now returned reading and 0s <= now - reading < 1s
   }
+
+  // That reading is taken once the backup is done, so a slow backup costs nobody any grace.
+  claim before Clock.now() { back_up returned _ }
 
   _lock = io.lock("{folder}/")
   old_text = io.read_text(quotas_path(folder))
