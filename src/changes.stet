@@ -35,12 +35,29 @@ pub fn State.used(self, account: Account) -> Used {
 }
 
 pub fn State.is_changed_by(self, wanted: Wanted) -> Bool {
+  claim result == any account, limits in wanted {
+    limits.space != @record(account).space.limit or limits.files != @record(account).files.limit
+  }
+
   wanted.any((account, limits) => limits != @limits(account))
+}
+
+// Whether somebody else has changed any of the account's limits since `shown` was read, and to
+// something other than `limits`.
+pub spec fn would_undo(latest: State, shown: State, account: Account, limits: Limits) -> Bool {
+  (was, current) = (shown.record(account), latest.record(account))
+  (current.space.limit != was.space.limit or current.files.limit != was.files.limit)
+    and (current.space.limit != limits.space or current.files.limit != limits.files)
 }
 
 // The accounts for which saving `wanted`, which was chosen while looking at `shown`, would undo a
 // change of limits that somebody else has made since.
 pub fn State.conflicts(self, shown: State, wanted: Wanted) -> List<Account> {
+  claim every account: Account {
+    result.has(account)
+      == (wanted.get(account) is some(limits) and would_undo(self, shown, account, limits))
+  }
+
   wanted.keys().filter(account => {
     @limits(account) != shown.limits(account) and @limits(account) != wanted[account]
   })

@@ -69,6 +69,16 @@ fn apply_template(options: Options, folder: Path, path: Path) {
 // No lock is held while the editor is open. So the files are read again afterward, and grace is
 // judged by the usage and the grace starts that they have then.
 fn edit_by_hand(options: Options, folder: Path, edit draft: Draft) {
+  // What's saved is what the editor gave. Any record that it replaces still has the limits that
+  // were shown there, so nobody else's change is undone.
+  claim before State.changed_records(latest, saved, _) {
+    last editor.ask(seen, _, _) returned asked
+      and identical(saved, asked)
+      and every account, limits in saved {
+        latest.limits(account) == limits or latest.limits(account) == seen.limits(account)
+      }
+  }
+
   shown = store.load(folder)
   wanted = editor.ask(shown, chosen_accounts(options, shown), edit draft)
   commit(folder, latest => {

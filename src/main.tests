@@ -253,6 +253,44 @@ test "a change to the same user isn't overwritten, and the text is kept" with sc
   })
 }
 
+test "somebody else's change to any of the user's settings is kept" with scenarios {
+  with_tool(() => {
+    resource = each("space", "files")
+    write_file("theirs", "{resource} {each("soft 900", "hard unlimited", "grace 1d")}")
+    var theirs: Text? = none
+    outcome = lower_ann_during(() => {
+      expect run_command("-t theirs ann").exit_code == 0
+      theirs = read_file("quotas")
+    })
+
+    expect outcome.stderr.starts_with("editquota: somebody else changed the limits of user ann")
+    expect outcome.exit_code == 1 and outcome.stdout == ""
+    expect read_file("quotas") == theirs and read_file("quotas.bak") == sample_quotas
+  })
+}
+
+test "two people who make the same change both succeed" with scenarios {
+  with_tool(() => {
+    write_file("theirs", "space soft 3G")
+    outcome = lower_ann_during(() => { expect run_command("-t theirs ann").exit_code == 0 })
+    expect outcome == CommandResult { stdout: "No changes.\n" }
+    expect line_of("user ann").contains("space 3G 6G 7d 2027-03-01T09:00:31Z")
+    expect read_file("quotas.bak") == sample_quotas
+  })
+}
+
+test "a conflict over one user saves nothing for the others" with scenarios {
+  with_tool(() => {
+    type_in_editor(["soft   5G => soft 3G\nhard   3G => hard 4G"])
+    process = start_command("ann bo")
+    scenarios.wait(30s)
+    expect run_command("-t tight {each("ann", "bo")}").exit_code == 0
+    theirs = read_file("quotas")
+    expect process.wait_for_exit(5m) == 1
+    expect read_file("quotas") == theirs
+  })
+}
+
 test "grace goes by the usage when the editor closes" with scenarios {
   with_tool(() => {
     expect lower_ann_during(() => write_file("usage", "user ann 3G 800")).exit_code == 0
