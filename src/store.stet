@@ -3,7 +3,7 @@ import file_changes { Snapshot }
 import io
 import ./changes { State, Wanted }
 import ./lines { Problem }
-import ./quota_file { QuotaFile }
+import ./quota_file { QuotaFile, keeps_other_lines }
 import ./usage
 
 pub fn quotas_path(folder: Path) -> Path { "{folder}/quotas" }
@@ -30,8 +30,13 @@ pub fn load(folder: Path) -> State { state_of(folder, io.read_text(quotas_path(f
 
 // It's staged and not just saved, so that it gets the quota file's owner and permissions.
 fn back_up(folder: Path, contents: [u8]) {
-  claim before io.rename(_, _, _) {
-    any io.stage(_, staged, _, _) returned _ { staged == contents }
+  // The file that holds these contents is the one that becomes the backup, and durably.
+  claim before io.rename(from, to, is_durable) {
+    last io.stage(_, staged, at, _) returned _
+      and staged == contents
+      and from == at
+      and to == backup_path(folder)
+      and is_durable
   }
 
   claim if succeeds { io.rename returned _ }
@@ -50,9 +55,26 @@ fn moment_of_change() -> Moment { Clock.now().round_up(1s) }
 // already has.
 pub fn update<E>(folder: Path, decide: fn(State) -> Wanted fails E) -> Bool {
   // The quota file is only replaced once the contents that it's expected to have are backed up.
-  claim before Snapshot.replace_if_unchanged(seen, _, _, _) {
-    last back_up(_, contents) returned _ and seen.bytes == contents
+  claim before Snapshot.replace_if_unchanged(seen, path, _, _) {
+    last back_up(backup_folder, contents) returned _
+      and seen.bytes == contents
+      and backup_folder == folder
+      and path == quotas_path(folder)
   }
+
+  // What replaces those contents has all of their lines, except for the accounts that changed.
+  claim before Snapshot.replace_if_unchanged(seen, _, written, _) {
+    seen.bytes is some(contents)
+      and last State.changed_records returned changed
+      and keeps_other_lines(contents.parts('\n'), written, changed)
+  }
+
+  // Both files are read after any other run has finished saving.
+  claim before io.read_text(_, _) { io.lock returned _ }
+
+  // An edit is saved by one replacement, and is only reported as saved if that worked.
+  claim Snapshot.replace_if_unchanged.calls.size <= 1
+  claim if succeeds { result == Snapshot.replace_if_unchanged returned _ }
 
   claim never uses files except [
     files.read,
