@@ -43,9 +43,29 @@ fn LimitEdit.applied_to(self, limit: Limit) -> Limit {
   Limit(@soft else limit.soft, @hard else limit.hard, @grace else limit.grace)
 }
 
+// `next` has each value that the edit sets, and the rest of `was`.
+spec fn LimitEdit.leads_to(self, was: Limit, next: Limit) -> Bool {
+  (if @soft is some(soft) { next.soft == soft } else { next.soft == was.soft })
+    and (if @hard is some(hard) { next.hard == hard } else { next.hard == was.hard })
+    and (if @grace is some(grace) { next.grace == grace } else { next.grace == was.grace })
+}
+
+pub spec fn Edit.leads_to(self, was: Limits, next: Limits) -> Bool {
+  @limits.space.leads_to(was.space, next.space) and @limits.files.leads_to(was.files, next.files)
+}
+
 // What the edit leaves out stays as it was. Fails with a Problem for each limit whose hard level
 // would be below its soft one.
 pub fn Edit.applied_to(self, limits: Limits) -> Limits {
+  claim if succeeds { @leads_to(limits, result) }
+
+  // It's only refused if there are no such limits, which means that a pair of levels doesn't fit.
+  claim every allowed: Limits {
+    if @leads_to(limits, allowed) { succeeds }
+  }
+
+  claim if fails Problems(refused) { refused.all.size > 0 }
+
   var next = limits, problems = List<Problem>()
   for resource in Resource.all {
     change = @limits.of(resource)

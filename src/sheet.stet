@@ -59,6 +59,9 @@ data Block { account: Account?, settings: Edit = Edit(), has_bad_line: Bool = fa
 
 // `seen` has the opened accounts whose headings have come so far.
 type Reader { opened: Set<Account>, seen: Set<Account> = Set(), blocks: List<Block> = [] }
+  claim every block in @blocks {
+    if block.account is some(account) { @opened.has(account) }
+  }
 
 fn Reader.add_heading(edit self, words: [Str]) {
   @blocks.push(Block { account: none })
@@ -81,8 +84,15 @@ fn Reader.add_setting(edit self, words: [Str], line_number: Int) {
 // Returns the limits that differ from the `shown` ones, or fails with every Problem in the text.
 // A setting or a block that was deleted stays as it was.
 pub fn read(text: Str, shown: State, accounts: [Account]) -> Wanted {
+  // Whatever is typed, it can only change the accounts that were opened.
+  claim if succeeds {
+    every account, limits in result { accounts.has(account) and limits != shown.limits(account) }
+  }
+
   var reader = Reader { opened: Set.of(accounts) }, problems = List<Problem>()
   for index, line in text.lines() {
+    invariant identical(reader.opened, Set.of(accounts))
+
     words = lines.words_of(line)
     first = words.first() else continue
     {
@@ -98,6 +108,10 @@ pub fn read(text: Str, shown: State, accounts: [Account]) -> Wanted {
 
   var wanted: Wanted = Map()
   for block in reader.blocks {
+    invariant every account, limits in wanted {
+      accounts.has(account) and limits != shown.limits(account)
+    }
+
     // With a line unread, comparing the block's levels could report a mistake that isn't there.
     if block.has_bad_line { continue }
     account = block.account else continue
