@@ -159,6 +159,16 @@ test "closing the editor with no change writes nothing" with scenarios {
   })
 }
 
+test "the editor and the summary go by the clock to say that grace ran out" with scenarios {
+  with_tool(() => {
+    scenarios.move_clock(24h * 6)
+    type_in_editor(["soft   1G => soft 1.5G"])
+    grace = "began 2027-02-27T12:00:00Z, ran out 2027-03-06T12:00:00Z\n"
+    expect run_command("bo").stdout.contains("still over; grace {grace}")
+    expect read_file("seen/1") is some(seen) and seen.contains("# {grace}")
+  })
+}
+
 fn marked_lines(round: Int) -> List<Text> {
   seen = read_file("seen/{round}") else panic("the editor wasn't opened {round} times")
   rows = seen.lines()

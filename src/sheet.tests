@@ -1,7 +1,9 @@
+import time
 import ./changes { Limits }
 import ./helpers { sample_now, sample_state, user }
 import ./quota { Level, Limit }
 import ./quota_file { QuotaFile, Record }
+import ./usage
 
 fn read_for_ann_and_bo(text: Str) -> Wanted {
   read(text, sample_state(), [user("ann"), user("bo")])
@@ -25,6 +27,32 @@ test "the text shows usage beside each limit, and when grace began" {
       files soft   1000        # 10 in use
       files hard   2000        # 10 in use
       files grace  7d          # not begun
+
+    """
+}
+
+test "the text says that a grace period ran out, from the moment that it did" {
+  end = time.parse("2027-03-06T12:00:00Z") else panic("it's a valid time")
+  (now, verb) = each((end - 1s, "ends"), (end, "ran out"), (end + 1s, "ran out"))
+  expect render(sample_state(), [user("bo")], now)
+    .contains("# began 2027-02-27T12:00:00Z, {verb} 2027-03-06T12:00:00Z\n")
+}
+
+test "each resource has its own notes, and being at a level isn't being over it" {
+  state = State {
+    file: QuotaFile.parse("group lab space 1K 2K 1d - files 5 9 2h 2027-03-01T06:00:00Z"),
+    usage: usage.parse("group lab 2K 10"),
+  }
+
+  expect render(state, [Account.read("group", "lab")], sample_now) == """
+    {help}
+    group lab
+      space soft   1K          # 2K in use, which is over
+      space hard   2K          # 2K in use
+      space grace  1d          # not begun
+      files soft   5           # 10 in use, which is over
+      files hard   9           # 10 in use, which is over
+      files grace  2h          # began 2027-03-01T06:00:00Z, ran out 2027-03-01T08:00:00Z
 
     """
 }

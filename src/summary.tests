@@ -1,5 +1,6 @@
 import ./helpers { sample_now, sample_state, user }
 import ./template
+import ./usage
 
 fn summary_for(name: Str, settings: Str) -> Text {
   state = sample_state()
@@ -21,6 +22,24 @@ test "it says when grace begins, and warns of a hard level below usage" {
       warning: files: 800 in use, above the hard level, so no more can be added
 
     """
+}
+
+// The warnings for ann, whose hard level is 2000 files, when she keeps this many.
+fn warnings_for(files: Int, settings: Str) -> List<Text> {
+  state = State { ..sample_state(), usage: usage.parse("user ann 0 {files}") }
+  summary = text(state, template.apply(template.parse(settings), state, [user("ann")]), sample_now)
+  summary.lines().filter(line => line.contains("warning")).map(line => copy line.trim())
+}
+
+test "it warns of usage above the hard level, whichever part of that limit changes" {
+  settings = each("files soft 900", "files grace 1d", "files hard 1500", "files hard 2500")
+  expect warnings_for(2501, settings)
+    == ["warning: files: 2501 in use, above the hard level, so no more can be added"]
+}
+
+test "it doesn't warn at the hard level, or of a limit that isn't changed" {
+  expect warnings_for(2000, "files soft 900") == []
+  expect warnings_for(2501, each("files hard 2501", "files hard unlimited", "space soft 1G")) == []
 }
 
 test "it says when a shorter period has already run out" {
