@@ -103,6 +103,7 @@ fn ending_text(status: ExitStatus) -> Text {
   match status {
     :exited(code) => "exited with code {code}"
     :killed(signal) => "was killed by signal {signal}"
+    :failed(reason) => "couldn't be run ({reason})"
     else => "couldn't be run ({status})"
   }
 }

@@ -1,7 +1,9 @@
 // These tests run the real main on a simulated machine.
+import exec { Script }
 import io
 import tasks
 import time
+import unix
 import server/scenarios {
   CommandResult, check_all_or_nothing, check_concurrent, read_file, remove_file, run_command,
   start_command, write_file,
@@ -11,7 +13,8 @@ import ./helpers { sample_quotas, sample_usage }
 const saved = "Saved. The old quota file is in ./quotas.bak.\n"
 
 // Plays the editor, which takes a minute. When it's opened for the nth time, it copies the text to
-// seen/n, and follows the lines of keys/n, which are `OLD => NEW` or `quit with an error`.
+// seen/n, and follows the lines of keys/n, which are `OLD => NEW`, `quit with an error` or
+// `be killed`.
 fn fake_editor(_program: Str) -> u8 {
   file = Env.get("APP_FILE") else panic("the editor wasn't given a file")
   path: Path = "{file}"
@@ -24,6 +27,12 @@ fn fake_editor(_program: Str) -> u8 {
     keys = io.read_text("keys/{round}") catch io.Error { reason: :missing, .. } { "" }
     for line in keys.lines() {
       if line == "quit with an error" { return 1 }
+      if line == "be killed" {
+        scenarios.process_with_pid(unix.Process.pid()).signal(:kill)
+        _ = tasks.sleep(1h)
+        panic("the editor outlived its kill")
+      }
+
       (from, some(to)) = line.cut_text(" => ") else panic("unknown keys: {line}")
       text = text.replace(from, to)
       io.save(path, text)
@@ -228,6 +237,35 @@ test "an editor that fails, or isn't set, changes nothing" with scenarios {
   })
 }
 
+test "an editor that's killed changes nothing" with scenarios {
+  with_tool(() => {
+    type_in_editor(["be killed", "soft   5G => soft 3G\nbe killed"])
+    expect_refusal("ann", ["the editor was killed by signal 9, so nothing was changed"])
+    expect draft_of(run_command("ann")).contains("soft 3G")
+    expect read_file("quotas") == sample_quotas
+  })
+}
+
+test "an editor that can't be started changes nothing" with scenarios {
+  with_tool(() => {
+    Exec.only_scripts = true
+    expect_refusal("ann", [
+      "the editor couldn't be run (no such file or folder), so nothing was changed",
+    ])
+
+    Exec.register("sh", Script { runnable: false })
+    expect_refusal("ann", ["the editor couldn't be run (not_runnable), so nothing was changed"])
+  })
+}
+
+test "if the reopened editor fails, the text from before is kept" with scenarios {
+  with_tool(() => {
+    type_in_editor(["soft   5G => soft 7G", "quit with an error"])
+    expect draft_of(run_command("ann")).contains("soft 7G")
+    expect read_file("quotas") == sample_quotas
+  })
+}
+
 // The text that a failed command says it has kept.
 fn draft_of(outcome: CommandResult) -> Text {
   expect outcome.exit_code == 1
@@ -260,6 +298,21 @@ test "a change to the same user isn't overwritten, and the text is kept" with sc
     expect outcome.stderr.starts_with("editquota: somebody else changed the limits of user ann")
     expect draft_of(outcome).contains("soft 3G")
     expect line_of("user ann").contains("space 1.5G 6G")
+  })
+}
+
+test "if the text can't be kept, the message says why" with scenarios {
+  with_tool(() => {
+    type_in_editor(["soft   5G => soft 7G"])
+    process = start_command("ann")
+    scenarios.wait(90s)  // The editor is open for the second time.
+    scenarios.set_disk_fault(:full)
+    expect process.wait_for_exit(5m) == 1
+    expect process.stderr().lines() is [_, gave_up, not_kept]
+      and gave_up == "editquota: the text still has errors, so nothing was changed"
+      and not_kept.starts_with("editquota: your text couldn't be kept: /tmp/")
+      and not_kept.ends_with(": the disk is full")
+    expect read_file("quotas") == sample_quotas
   })
 }
 

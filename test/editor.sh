@@ -42,7 +42,28 @@ code=0
 EDITOR='sed -i s/6G/1G/' "$PROGRAM" --dir box ann 2> err || code=$?
 [ "$code" = 1 ]
 cmp before box/quotas
-grep -q 'space hard   1G' "$(sed -n 's/^editquota: your text is in //p' err)"
+draft=$(sed -n 's/^editquota: your text is in //p' err)
+grep -q 'space hard   1G' "$draft"
+[ "$(stat -c %a "$draft")" = 600 ]
+
+# Nothing is saved if the editor is killed, even after it has written a valid change.
+cat > editor <<'END'
+sed -i s/6G/9G/ "$1"
+kill -9 $$
+END
+code=0
+EDITOR='sh editor' "$PROGRAM" --dir box ann 2> err || code=$?
+[ "$code" = 1 ]
+cmp before box/quotas
+grep -qx 'editquota: the editor was killed by signal 9, so nothing was changed' err
+grep -q 'space hard   9G' "$(sed -n 's/^editquota: your text is in //p' err)"
+
+# It's the shell that finds an editor to be missing, so that's reported by its exit code.
+code=0
+EDITOR=./no-such-editor "$PROGRAM" --dir box ann 2> err || code=$?
+[ "$code" = 1 ]
+cmp before box/quotas
+grep -qx 'editquota: the editor exited with code 127, so nothing was changed' err
 
 # Runs that overlap all keep their changes.
 echo 'files soft 7' > template
