@@ -38,8 +38,10 @@ fn with_marks(text: Str, problems: [Problem]) -> Text {
 fn run_editor(text: Str, edit draft: Draft) -> Text {
   match user.any_editor(text, io.temp_folder(), ".quota") {
     :saved(edited) => {
-      if edited != text { draft = :in_memory(edited) }
-      without_marks(edited)
+      // Errors are reported by their lines in this text, so it's also the one to keep.
+      unmarked = without_marks(edited)
+      if edited != text { draft = :in_memory(unmarked) }
+      unmarked
     }
     :no_editor => fail Stopped.no_editor
     :failed(status) => fail Stopped.editor_failed(status)

@@ -227,6 +227,15 @@ test "leaving the errors as they are gives up" with scenarios {
   })
 }
 
+test "after giving up, the line numbers are those of the text that's kept" with scenarios {
+  with_tool(() => {
+    type_in_editor(["soft   5G => soft 7G\nsoft   1G => soft 4G", "soft 7G => soft 5G"])
+    outcome = run_command("ann bo")
+    expect outcome.stderr.starts_with("editquota: line 15: space hard (3G) is below space soft")
+    expect draft_of(outcome).lines()[14].trim().starts_with("space hard   3G")
+  })
+}
+
 test "an editor that fails, or isn't set, changes nothing" with scenarios {
   with_tool(() => {
     expect_refusal("EDITOR= ann", ["set VISUAL or EDITOR to the editor that you want"])
