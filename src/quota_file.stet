@@ -18,6 +18,9 @@ type Line { text: Text, account: Account? }
 
 // It keeps the text of each line, so that a record that isn't changed is never rewritten.
 pub type QuotaFile { lines: List<Line>, pub readonly records: Map<Account, Record> }
+  claim every account, _ in @records {
+    any line in @lines { line.account == account }
+  }
 
 // The lines that were read, without their line feeds.
 pub spec fn QuotaFile.source_lines(self) -> [[u8]] { @lines.map(line => line.text.bytes) }
@@ -37,6 +40,10 @@ pub spec fn keeps_other_lines(was: [[u8]], written: [u8], changed: Map<Account, 
       or (line.size == 0 and index == was.size - 1)
       or any account, _ in changed { is_line_of(line, account) }
   }
+}
+
+spec fn has_line_starting(text: [u8], start: [u8]) -> Bool {
+  any line in text.parts('\n') { line.starts_with(start) }
 }
 
 const layout = "user|group NAME space SOFT HARD GRACE START files SOFT HARD GRACE START"
@@ -125,6 +132,13 @@ fn QuotaFile.lines_with(self, changed: Map<Account, Record>) -> List<Text> {
     result[index] == line.text or (line.account is some(account) and changed.has(account))
   }
 
+  // A changed account's line begins with its new record.
+  claim every index, line in @lines {
+    if line.account is some(account) and changed.get(account) is some(record) {
+      result[index].starts_with(record_text(account, record))
+    }
+  }
+
   @lines.map(line => line.text_with(changed))
 }
 
@@ -132,12 +146,20 @@ fn QuotaFile.lines_with(self, changed: Map<Account, Record>) -> List<Text> {
 pub fn QuotaFile.text_with(self, changed: Map<Account, Record>) -> Text {
   claim keeps_other_lines(@source_lines(), result, changed)
 
+  // No changed record is left out.
+  claim every account, record in changed { has_line_starting(result, record_text(account, record)) }
+
   new_lines = @lines_with(changed)
   var text = new_lines.join("\n")
   spec rows = new_lines.map(line => line.bytes)
   proof join_splits_back(rows)
   for account, record in changed {
     invariant begins_with_lines(text, rows)
+    invariant every done, written in changed {
+      if @records.has(done) or not _rest.has(done) {
+        has_line_starting(text, record_text(done, written))
+      }
+    }
 
     if @records.has(account) { continue }
     line = record_text(account, record)

@@ -62,6 +62,12 @@ test "a new account gets a line of its own at the end" {
     == "{sample}\nuser bo  {small_text}\n"
 }
 
+test "every new account gets a line" {
+  changed = Map.of(["cy", "ann", "bo"], name => (user(name), small_record()))
+  expect QuotaFile.parse(ann_line).text_with(changed)
+    == "user ann  {small_text}\nuser cy  {small_text}\nuser bo  {small_text}\n"
+}
+
 test "what's written reads back" (account: Account, a: Level, b: Level, hours: u16, start: u32?) {
   limit = if a.is_above(b) { Limit(b, a, 1h * hours) } else { Limit(a, b, 1h * hours) }
   quota = Quota { limit, grace_start: start.map(seconds => Moment.from_seconds(seconds)) }

@@ -9,6 +9,7 @@ import ./usage
 pub fn quotas_path(folder: Path) -> Path { "{folder}/quotas" }
 pub fn backup_path(folder: Path) -> Path { "{folder}/quotas.bak" }
 fn usage_path(folder: Path) -> Path { "{folder}/usage" }
+fn lock_path(folder: Path) -> Path { "{folder}/" }  // It's the folder itself that's locked.
 
 pub data BadFile { path: Text, problems: List<Problem> }
 
@@ -62,15 +63,21 @@ pub fn update<E>(folder: Path, decide: fn(State) -> Wanted fails E) -> Bool {
       and path == quotas_path(folder)
   }
 
-  // What replaces those contents has all of their lines, except for the accounts that changed.
+  // What replaces those contents has all of their lines, except for the accounts that changed, and
+  // is the text that has those accounts' new records.
   claim before Snapshot.replace_if_unchanged(seen, _, written, _) {
     seen.bytes is some(contents)
       and last State.changed_records returned changed
       and keeps_other_lines(contents.parts('\n'), written, changed)
+      and last QuotaFile.text_with(_, records) returned text
+      and identical(records, changed)
+      and written == text
   }
 
   // Both files are read after any other run has finished saving.
-  claim before io.read_text(_, _) { io.lock returned _ }
+  claim before io.read_text(_, _) {
+    last io.lock(locked, _, is_shared) returned _ and locked == lock_path(folder) and not is_shared
+  }
 
   // An edit is saved by one replacement, and is only reported as saved if that worked.
   claim Snapshot.replace_if_unchanged.calls.size <= 1
@@ -92,7 +99,7 @@ pub fn update<E>(folder: Path, decide: fn(State) -> Wanted fails E) -> Bool {
   // That reading is taken once the backup is done, so a slow backup costs nobody any grace.
   claim before Clock.now() { back_up returned _ }
 
-  _lock = io.lock("{folder}/")
+  _lock = io.lock(lock_path(folder))
   old_text = io.read_text(quotas_path(folder))
   state = state_of(folder, old_text)
   wanted = decide(state)

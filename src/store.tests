@@ -86,6 +86,15 @@ test "grace doesn't begin before the change, however long it took to decide" {
     and decided_at <= start <= Clock.now() + 1s
 }
 
+test "the quota file's folder is locked while the change is decided" {
+  expect update("box", state => {
+    expect io.lock("box/", 0s, shared: true) fails io.Error { reason: :busy, .. }
+    lowered_for_ann(state)
+  })
+
+  expect io.lock("box/", 0s) succeeds
+}
+
 test "a write by a program that ignores the lock isn't undone" {
   expect update("box", state => {
     io.save("box/quotas", "# restored\n")

@@ -1,4 +1,4 @@
-// Lemmas for the claim that writing the quota file keeps its other lines.
+// Lemmas for the claims about which lines the written quota file has.
 part of quota_file
 
 // `text` has these lines first. If the last is empty, more may have been written on it.
@@ -19,12 +19,18 @@ proof fn join_splits_back(rows: [[u8]]) {
   }
 }
 
-// Adding to a text keeps its lines, as long as the last one is ended first.
+// A line that's added after a line feed is a line of its own, and the earlier ones are kept.
 proof fn added_line_keeps_lines(text: [u8], line: [u8], rows: [[u8]]) {
-  require begins_with_lines(text, rows)
-  claim begins_with_lines(text + "\n" + (line + "\n"), rows)
-  claim if text.size == 0 or text.ends_with("\n") { begins_with_lines(text + (line + "\n"), rows) }
+  require begins_with_lines(text, rows), not line.has('\n')
 
+  spec is_ended = text.size == 0 or text.ends_with("\n")
+  spec next = if is_ended { text + (line + "\n") } else { text + "\n" + (line + "\n") }
+  claim begins_with_lines(next, rows) and has_line_starting(next, line)
+  claim every start: List<u8> {
+    if has_line_starting(text, start) { has_line_starting(next, start) }
+  }
+
+  parts_join(line, '\n', [])
   parts_join(text, '\n', line + "\n")
   if text.ends_with("\n") {
     ended = text[..text.size - 1]
