@@ -15,6 +15,12 @@ test "only the accounts with other limits change" {
   expect changed[user("ann")].files == Quota { limit: lowered.files, grace_start: sample_now }
 }
 
+test "an account with a record and no usage is known, and keeps nothing" {
+  state = State { ..sample_state(), usage: Map() }
+  expect state.knows(user("ann"))
+  expect state.used(user("ann")) == Used { space: 0, files: 0 }
+}
+
 test "an account that's in neither file has no limits, and keeps nothing" {
   state = sample_state()
   expect state.knows(user("cy")) and not state.knows(user("staff"))

@@ -134,7 +134,9 @@ test "if anything is wrong, nobody's quota changes" with scenarios {
 
 test "a name that couldn't be read back is refused" with scenarios {
   with_tool(() => {
-    expect run_command("--new -t tight {each("", "''", "'a b'", "'a#b'", "'a\nb'")}").exit_code == 2
+    expect run_command(
+      "--new -t tight {each("", "''", "'a b'", "'a#b'", "'a\nb'", "'a\u{a0}b'")}"
+    ).exit_code == 2
   })
 }
 

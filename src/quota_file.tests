@@ -93,6 +93,7 @@ test second_line_problem {
   "user b\u{7f}o space 1 2 1h - files 1 2 1h -" => "expected a name, but found \"b\u{7f}o\""
   "person bo space 1 2 1h - files 1 2 1h -"     => `expected "user" or "group", but found "person"`
   "user bo files 1 2 1h - space 1 2 1h -"       => `expected "space", but found "files"`
+  "user bo space 1 2 1h - space 1 2 1h -"       => `expected "files", but found "space"`
   "user bo space 2K 1K 1h - files 1 2 1h -"     => "space hard (1K) is below space soft (2K)"
   "user bo space 1 2 1h - files 1K 2 1h -"      => `expected a whole number of files, or unlimited, but found "1K"`
   "user bo space 1 2 1 - files 1 2 1h -"        => `expected a period such as 7d, 12h, 30m or 0s, but found "1"`

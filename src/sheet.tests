@@ -58,7 +58,8 @@ test "each resource has its own notes, and being at a level isn't being over it"
 }
 
 test "a start that no longer counts is shown as such" {
-  expect render(State { ..sample_state(), usage: Map() }, [user("bo")], sample_now)
+  state = State { ..sample_state(), usage: usage.parse(each("", "user bo 1G 10")) }
+  expect render(state, [user("bo")], sample_now)
     .contains("# began 2027-02-27T12:00:00Z, but usage is back within the soft level\n")
 }
 
@@ -91,6 +92,14 @@ test problems_of {
   "user ann\nuser bo\nuser ann"              => ["3: user ann is listed twice"]
   "user ann\nfiles grace 1d\nfiles grace 2d" => ["3: files grace is set twice"]
   "user ann\nspace soft unlimited"           => ["2: space hard (6G) is below space soft (unlimited)"]
+}
+
+test "a mistake in one block doesn't hide those in the next" {
+  first = each("user cy\nspace soft 1G", "user ann\nspace soft")
+  expect problems_of("{first}\nuser bo\nspace soft 7G\nfiles hard 1")[1..] == [
+    "4: space hard (3G) is below space soft (7G)",
+    "5: files hard (1) is below files soft (1000)",
+  ]
 }
 
 test "mistakes are reported in the order of their lines" {

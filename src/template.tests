@@ -30,6 +30,15 @@ test "each limit that it would break is reported" {
   ]
 }
 
+test "a unit that's set apart isn't dropped, which would leave a size in bytes" {
+  expect problems_of("space soft 1 G") == [`1: expected three words, such as "space soft 5G"`]
+}
+
+test "no setting may be given twice" {
+  (field, value) = each(("soft", "1000"), ("hard", "2000"), ("grace", "1d"))
+  expect problems_of("files {field} {value}\n".repeat(2)) == ["2: files {field} is set twice"]
+}
+
 test "each line with a mistake is reported" {
   text = "user ann\ndisk soft 1G\nspace limit 1G\nfiles soft many\nspace soft 1G\nspace soft 1G"
   expect problems_of(text) == [

@@ -27,6 +27,8 @@ test exact_size {
 test parse_period {
   "7d"           => 168h
   "90m"          => 90m
+  "45s"          => 45s
+  "36h"          => 36h
   "0s"           => 0s
   "7"            => none
   "d"            => none

@@ -9,6 +9,7 @@ test "a user and a group may share a name" {
 }
 
 test "a bad line is refused, by its number" {
-  line = each("user ann 1 1", "user bo 1", "user bo -1 1", "user bo 1 1K", "usr bo 1 1")
+  line =
+    each("user ann 1 1", "user bo 1", "user bo -1 1", "user bo 1 1K", "usr bo 1 1", "user bo 1 1 1")
   expect parse("user ann 1 1\n{line}") fails Problem { line_number: 2, .. }
 }
