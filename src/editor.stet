@@ -36,6 +36,8 @@ fn with_marks(text: Str, problems: [Problem]) -> Text {
 
 // Returns the edited text, without its marks.
 fn run_editor(text: Str, edit draft: Draft) -> Text {
+  claim never uses files except [user.any_editor]
+
   match user.any_editor(text, io.temp_folder(), ".quota") {
     :saved(edited) => {
       // Errors are reported by their lines in this text, so it's also the one to keep.
@@ -68,6 +70,8 @@ pub fn ask(shown: State, accounts: [Account], edit draft: Draft) -> Wanted {
 
 // Makes sure that the draft, if there is one, is in a file, and returns that file's name.
 pub fn Draft.keep(self) -> Text? {
+  claim never uses files except [file_changes.create_temp, io.File.add]
+
   match self {
     :nothing => none
     :in_file(path) => path.display()

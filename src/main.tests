@@ -106,7 +106,8 @@ test "groups, new accounts and other folders" with scenarios {
   with_tool(() => {
     write_file("box/quotas", "")
     write_file("box/usage", "user ann 2G 1")
-    expect run_command("-d box -g --new -t tight ann").exit_code == 0
+    outcome = run_command("-d box -g --new -t tight ann")
+    expect outcome.exit_code == 0 and outcome.stdout.ends_with(" is in box/quotas.bak.\n")
     expect read_file("box/quotas")
       == "group ann  space 1.5G unlimited 7d -  files unlimited unlimited 7d -\n"
     expect read_file("quotas") == sample_quotas
@@ -129,6 +130,44 @@ test "if anything is wrong, nobody's quota changes" with scenarios {
     expect_refusal("-t tight ann", ["./usage:1: expected user|group NAME SPACE FILES"])
     remove_file("usage")
     expect_refusal("-t tight ann", ["./usage: no such file or folder"])
+  })
+}
+
+test "a file that's missing or isn't UTF-8 stops the command before any editor" with scenarios {
+  with_tool(() => {
+    name = each("quotas", "usage")
+    arguments = each("--new ann", "--new -t tight ann")
+    write_file(name, concat(["# caf", [0xe9]]))
+    expect_refusal(arguments, ["./{name}: it isn't UTF-8 text"])
+    remove_file(name)
+    expect_refusal(arguments, ["./{name}: no such file or folder"])
+    expect read_file("seen/1") is none
+  })
+}
+
+test "every unknown name and every bad line of a template is reported" with scenarios {
+  with_tool(() => {
+    expect_refusal(each("di ann ed", "-t tight di ann ed"), [
+      "user di has no quota and no usage. If the name is right, add --new",
+      "user ed has no quota and no usage. If the name is right, add --new",
+    ])
+
+    write_file("loose", "space soft 7G")
+    expect_refusal("-t loose ann bo", [
+      "loose:1: for user ann, space hard (6G) is below space soft (7G)",
+      "loose:1: for user bo, space hard (3G) is below space soft (7G)",
+    ])
+  })
+}
+
+test "if the summary can't be printed, nothing is saved" with scenarios {
+  with_tool(() => {
+    type_in_editor(["soft   5G => soft 3G"])
+    process = start_command("ann", has_piped_output: true)
+    process.close_output()
+    expect process.wait_for_exit(5m) == 1
+    expect read_file("quotas") == sample_quotas and read_file("quotas.bak") is none
+    expect draft_of(CommandResult { exit_code: 1, stderr: process.stderr() }).contains("soft 3G")
   })
 }
 
@@ -165,7 +204,8 @@ test "an edit changes one user, and leaves the other's line alone" with scenario
 
 test "closing the editor with no change writes nothing" with scenarios {
   with_tool(() => {
-    expect run_command(each("ann bo cy", "-g staff")) == CommandResult { stdout: "No changes.\n" }
+    expect run_command(each("ann bo cy", "ann bo ann", "-g staff"))
+      == CommandResult { stdout: "No changes.\n" }
     expect read_file("quotas") == sample_quotas and read_file("quotas.bak") is none
   })
 }
@@ -229,6 +269,21 @@ test "leaving the errors as they are gives up" with scenarios {
   })
 }
 
+test "giving up lists every error that's left, and keeps the latest text" with scenarios {
+  with_tool(() => {
+    type_in_editor(["soft   5G => soft 7G", "soft   1G => soft 4G  #! too much?"])
+    outcome = run_command("ann bo")
+    expect outcome.stderr.lines()[..3] == [
+      "editquota: line 7: space hard (6G) is below space soft (7G)",
+      "editquota: line 15: space hard (3G) is below space soft (4G)",
+      "editquota: the text still has errors, so nothing was changed",
+    ]
+
+    expect draft_of(outcome).contains("soft 4G  #! too much?")
+    expect read_file("seen/3") is not none and read_file("seen/4") is none
+  })
+}
+
 test "after giving up, the line numbers are those of the text that's kept" with scenarios {
   with_tool(() => {
     type_in_editor(["soft   5G => soft 7G\nsoft   1G => soft 4G", "soft 7G => soft 5G"])
@@ -269,10 +324,11 @@ test "an editor that can't be started changes nothing" with scenarios {
   })
 }
 
-test "if the reopened editor fails, the text from before is kept" with scenarios {
+test "if the reopened editor fails, the text that it last saved is kept" with scenarios {
   with_tool(() => {
-    type_in_editor(["soft   5G => soft 7G", "quit with an error"])
-    expect draft_of(run_command("ann")).contains("soft 7G")
+    (keys, latest) = each(("", "soft 7G"), ("soft 7G => soft 4G\n", "soft 4G"))
+    type_in_editor(["soft   5G => soft 7G", "{keys}quit with an error"])
+    expect draft_of(run_command("ann")).contains(latest)
     expect read_file("quotas") == sample_quotas
   })
 }
@@ -362,6 +418,17 @@ test "a conflict over one user saves nothing for the others" with scenarios {
     theirs = read_file("quotas")
     expect process.wait_for_exit(5m) == 1
     expect read_file("quotas") == theirs
+  })
+}
+
+test "every user who's in conflict is named" with scenarios {
+  with_tool(() => {
+    type_in_editor(["soft   1000 => soft 900"])
+    process = start_command("ann bo")
+    scenarios.wait(30s)
+    expect run_command("-t tight ann bo").exit_code == 0
+    expect process.wait_for_exit(5m) == 1
+    expect ["ann", "bo"].all(name => process.stderr().contains("limits of user {name} meanwhile"))
   })
 }
 
