@@ -56,6 +56,10 @@ fn run_editor(text: Str, edit draft: Draft) -> Text {
 
 // Returns the limits that the administrator changed.
 pub fn ask(shown: State, accounts: [Account], edit draft: Draft) -> Wanted {
+  claim if succeeds {
+    every account, limits in result { accounts.has(account) and limits != shown.limits(account) }
+  }
+
   var text = run_editor(sheet.render(shown, accounts, Clock.now()), edit draft)
   loop {
     return sheet.read(text, shown, accounts) catch Problems(problems) {

@@ -58,6 +58,13 @@ fn commit<E>(folder: Path, decide: fn(State) -> Wanted fails E) {
 }
 
 fn apply_template(options: Options, folder: Path, path: Path) {
+  // What's saved is the template's edit, made to the same records that it replaces.
+  claim before State.changed_records(latest, saved, _) {
+    last template.apply(_, edited, _) returned wanted
+      and identical(saved, wanted)
+      and identical(latest, edited)
+  }
+
   {
     settings = template.parse(io.read_text(path))
     commit(folder, state => template.apply(settings, state, chosen_accounts(options, state)))
