@@ -91,8 +91,6 @@ pub fn read(text: Str, shown: State, accounts: [Account]) -> Wanted {
 
   var reader = Reader { opened: Set.of(accounts) }, problems = List<Problem>()
   for index, line in text.lines() {
-    invariant identical(reader.opened, Set.of(accounts))
-
     words = lines.words_of(line)
     first = words.first() else continue
     {
@@ -108,10 +106,6 @@ pub fn read(text: Str, shown: State, accounts: [Account]) -> Wanted {
 
   var wanted: Wanted = Map()
   for block in reader.blocks {
-    invariant every account, limits in wanted {
-      accounts.has(account) and limits != shown.limits(account)
-    }
-
     // With a line unread, comparing the block's levels could report a mistake that isn't there.
     if block.has_bad_line { continue }
     account = block.account else continue

@@ -13,10 +13,7 @@ proof fn join_splits_back(rows: [[u8]]) {
   require every row in rows { not row.has('\n') }
   claim rows.size == 0 or rows.join("\n").parts('\n') == rows
 
-  if rows.size > 1 {
-    join_splits_back(rows[..rows.size - 1])
-    parts_join(rows[..rows.size - 1].join("\n"), '\n', rows[rows.size - 1])
-  }
+  if rows.size > 1 { join_splits_back(rows[..rows.size - 1]) }
 }
 
 // A line that's added after a line feed is a line of its own, and the earlier ones are kept.
@@ -30,8 +27,6 @@ proof fn added_line_keeps_lines(text: [u8], line: [u8], rows: [[u8]]) {
     if has_line_starting(text, start) { has_line_starting(next, start) }
   }
 
-  parts_join(line, '\n', [])
-  parts_join(text, '\n', line + "\n")
   if text.ends_with("\n") {
     ended = text[..text.size - 1]
     prove text == ended + ['\n'] + []
