@@ -17,10 +17,11 @@
 ## Other rules
 - Being exactly at a level isn't being over it. A level of 0 allows nothing.
 - `unlimited` is above every number, so an unlimited soft level needs an unlimited hard one.
-- A new grace start is rounded up to a whole second. Times are shown in UTC.
+- A new grace start is rounded up to a whole second. Times are shown in UTC, and a changed line's starts are rewritten in UTC, to the microsecond.
 - A start on record is replaced if the account wasn't over its old soft level, since it's left from an earlier excess.
 - Changing a limit so that the account is within its soft level clears its start.
 - Changing the length of a running grace period keeps its start, so a shorter one may have run out already. The summary says so.
+- The summary warns of usage above a hard level whenever any part of that limit changes.
 - Space and files are separate: changing one's limit never touches the other's grace start.
 - Usage and grace starts can't be edited. They're read again after the editor closes, and grace goes by those.
 - An account with no line in `usage` keeps nothing. One with no line in `quotas` is unlimited, with 7 days' grace, and gets a line at the end when that changes.
@@ -28,6 +29,6 @@
 - A changed line of `quotas` keeps its place and its comment. If nothing changes, the backup isn't replaced either.
 - Closing the reopened editor without a change gives up. So does an editor that exits with an error.
 - If somebody else changes an account's limits while you're editing that account, and you change them to something else, your whole edit is refused.
-- When an edit isn't saved, the text is kept in a private temporary file, which the message names.
+- When an edit isn't saved, the text is kept in a private temporary file, which the message names. If that file can't be written, the message says why, and the text is lost.
 - The summary asks for no confirmation. If it can't be printed, nothing is saved.
 - Both files have to exist, and be UTF-8. A bad or repeated line in either stops the command, with its line number.
