@@ -333,11 +333,15 @@ test "if the reopened editor fails, the text that it last saved is kept" with sc
   })
 }
 
-// The text that a failed command says it has kept.
+// The text that these messages say has been kept.
+fn kept_text(stderr: Str) -> Text {
+  (_, some(path)) = stderr.cut_text("editquota: your text is in ") else return ""
+  read_file(path.trim()) else ""
+}
+
 fn draft_of(outcome: CommandResult) -> Text {
   expect outcome.exit_code == 1
-  (_, some(path)) = outcome.stderr.cut_text("editquota: your text is in ") else return ""
-  read_file(path.trim()) else ""
+  kept_text(outcome.stderr)
 }
 
 // Lowers ann's soft level to 3G in the editor, and calls `meanwhile` while that's open.
@@ -379,6 +383,19 @@ test "if the text can't be kept, the message says why" with scenarios {
       and gave_up == "editquota: the text still has errors, so nothing was changed"
       and not_kept.starts_with("editquota: your text couldn't be kept: /tmp/")
       and not_kept.ends_with(": the disk is full")
+    expect read_file("quotas") == sample_quotas
+  })
+}
+
+test "Ctrl-C while waiting for the lock keeps the text" with scenarios {
+  with_tool(() => {
+    type_in_editor(["soft   5G => soft 3G"])
+    _lock = io.lock("./")
+    process = start_command("ann")
+    scenarios.wait(2m)
+    process.signal(:int)
+    expect process.wait_for_exit(1h) == 130
+    expect kept_text(process.stderr()).contains("soft 3G")
     expect read_file("quotas") == sample_quotas
   })
 }
