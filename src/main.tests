@@ -400,6 +400,30 @@ test "Ctrl-C while waiting for the lock keeps the text" with scenarios {
   })
 }
 
+test "whenever a signal stops the command, what was typed is saved or kept" with scenarios {
+  set_time_limit(120s)
+  with_tool(() => {
+    type_in_editor(["soft   5G => soft 7G", "hard   6G => hard 8G"])
+    lock = io.lock("./")
+    process = start_command("ann")
+
+    // The steps cover the reopened editor, the wait for the lock, and each part of a slow save.
+    scenarios.wait(119s)
+    scenarios.set_disk_fault(:slow(200ms), optional: true)
+    steps = each(0..=40)
+    scenarios.wait(100ms * min(steps, 20))
+    _ = take lock
+    scenarios.wait(100ms * max(steps - 20, 0))
+    if steps == 40 { expect process.exit_code() == 0 }  // So no part was left out.
+    process.signal(each(:int, :quit, :term, :hup))
+
+    expect process.wait_for_exit(5m) is not none
+    scenarios.set_disk_fault(:ok)
+    expect line_of("user ann").contains("space 7G 8G")
+      or (read_file("quotas") == sample_quotas and kept_text(process.stderr()).contains("soft 7G"))
+  })
+}
+
 test "somebody else's change to any of the user's settings is kept" with scenarios {
   with_tool(() => {
     resource = each("space", "files")
