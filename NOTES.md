@@ -29,6 +29,7 @@
 - A changed line of `quotas` keeps its place and its comment. If nothing changes, the backup isn't replaced either.
 - Closing the reopened editor without a change gives up. So does an editor that exits with an error.
 - If somebody else changes an account's limits while you're editing that account, and you change them to something else, your whole edit is refused.
-- When an edit isn't saved, the text is kept in a private temporary file, which the message names. If that file can't be written, the message says why, and the text is lost.
+- When an edit isn't saved, the text is kept in a private temporary file, which the message names. That includes an edit that's stopped by Ctrl-C, a hang-up or a plain `kill`. If that file can't be written, the message says why, and the text is lost.
+- While the editor is open, Ctrl-C is left to it. At other times, a signal gives the command 5 seconds to keep the text, and a second Ctrl-C ends it at once.
 - The summary asks for no confirmation. If it can't be printed, nothing is saved.
 - Both files have to exist, and be UTF-8. A bad or repeated line in either stops the command, with its line number.

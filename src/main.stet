@@ -1,6 +1,7 @@
 import cli
 import exec { ExitStatus }
 import io
+import sockets
 import system
 import ./accounts { Account, Kind, Name }
 import ./changes { State, Wanted }
@@ -110,6 +111,7 @@ fn ending_text(status: ExitStatus) -> Text {
   match status {
     :exited(code) => "exited with code {code}"
     :killed(signal) => "was killed by signal {signal}"
+    :canceled => "was stopped"
     :failed(reason) => "couldn't be run ({reason})"
     else => "couldn't be run ({status})"
   }
@@ -127,15 +129,15 @@ fn complain_of_editor(stopped: Stopped) {
 }
 
 fn report_draft(draft: Draft) {
-  kept = draft.keep() catch e {
+  kept = as_cleanup(() => draft.keep()) catch e {
     return complain("your text couldn't be kept: {e.unquoted()}")
   }
 
   if kept is some(path) { complain("your text is in {path}") }
 }
 
-fn main() -> u8 {
-  options = cli.read<Options>("editquota") catch e { return cli.report(e) }
+// Returns the exit code.
+fn run_and_report(options: Options) -> u8 {
   var draft = Draft.nothing
   run(options, edit draft) catch failure {
     match failure {
@@ -157,4 +159,14 @@ fn main() -> u8 {
   }
 
   0
+}
+
+fn main() -> u8 {
+  options = cli.read<Options>("editquota") catch e { return cli.report(e) }
+
+  // A signal makes the run fail like any other, so that the text is kept.
+  (exit_code, received) =
+    sockets.until_signal([:int, :quit, :term, :hup], 5s, () => run_and_report(options))
+  if received is some(signal) { Signals.exit_with_signal(signal) }
+  exit_code
 }

@@ -312,6 +312,18 @@ test "an editor that's killed changes nothing" with scenarios {
   })
 }
 
+test "Ctrl-C is left to an open editor, but a hang-up stops it" with scenarios {
+  with_tool(() => {
+    process = start_command("ann")
+    scenarios.wait(10s)
+    process.signal(:int)
+    expect process.wait_for_exit(10s) is none
+    process.signal(:hup)
+    expect process.wait_for_exit(10s) == 129
+    expect process.stderr() == "editquota: the editor was stopped, so nothing was changed\n"
+  })
+}
+
 test "an editor that can't be started changes nothing" with scenarios {
   with_tool(() => {
     Exec.only_scripts = true
