@@ -68,6 +68,13 @@ test "the backup is no easier to read than the quota file" {
   }
 }
 
+test "a quota file that's a link to its backup isn't replaced" {
+  io.rename("box/quotas", "box/quotas.bak")
+  file_details.make_symlink("quotas.bak", "box/quotas")
+  expect update("box", lowered_for_ann) fails
+  expect quotas() == sample_quotas
+}
+
 test "with nothing to change, the last backup is kept" {
   io.save("box/quotas.bak", "older")
   expect not update("box", state => Map.of_pairs([(user("ann"), state.limits(user("ann")))]))
