@@ -75,6 +75,32 @@ test "a quota file that's a link to its backup isn't replaced" {
   expect quotas() == sample_quotas
 }
 
+test "however the folder's names are linked, the old quota file is never lost" {
+  names: List<Text> = ["quotas", "quotas.bak", "quotas.bak.new", "other"]
+  real = each(names)
+  io.rename("box/quotas", "box/{real}")
+
+  // Each of the other names is missing, a hard link, or a symbolic link to any name.
+  for name in names.filter(name => name != real) {
+    match each(["missing", "hard"] + names) {
+      "missing" => {}
+      "hard" => file_details.make_hard_link("box/{real}", "box/{name}")
+      target => file_details.make_symlink_below(io.Folder.open_to_edit("box"), name, target)
+    }
+  }
+
+  before = quotas() catch _ { return }  // The links lead nowhere, so there's nothing to lose.
+  is_link = file_details.metadata("box/quotas", follow: false)?.kind == :link
+  has_backup = io.exists("box/quotas.bak") or io.exists("box/quotas.bak.new")
+  is_saved = update("box", lowered_for_ann) catch _ { false }
+  if is_saved {
+    expect io.read_text("box/quotas.bak") == before
+    expect load("box").limits(user("ann")).space.soft == :at(1)
+  } else {
+    expect quotas() == before and is_link and has_backup
+  }
+}
+
 test "with nothing to change, the last backup is kept" {
   io.save("box/quotas.bak", "older")
   expect not update("box", state => Map.of_pairs([(user("ann"), state.limits(user("ann")))]))
