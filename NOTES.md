@@ -33,3 +33,4 @@
 - While the editor is open, Ctrl-C is left to it. At other times, a signal gives the command 5 seconds to keep the text, and a second Ctrl-C ends it at once.
 - The summary asks for no confirmation. If it can't be printed, nothing is saved.
 - Both files have to exist, and be UTF-8. A bad or repeated line in either stops the command, with its line number.
+- `quotas` and `usage` may be symbolic links, but only to files inside their folder. A save is refused if `quotas` is a link to the same file as the backup.

@@ -7,7 +7,7 @@ import ./accounts { Account, Kind, Name }
 import ./changes { State, Wanted }
 import ./editor { Draft, Stopped }
 import ./lines { Problems }
-import ./store { BadFile }
+import ./store { BadFile, LinkedToBackup }
 import ./summary
 import ./template
 
@@ -146,6 +146,8 @@ fn run_and_report(options: Options) -> u8 {
       BadFile(file) => for problem in file.problems {
         complain("{file.path}:{problem.line_number}: {problem.message}")
       }
+      LinkedToBackup(link) =>
+        complain("{link.quotas} is a link to the same file as {link.backup}. Make it a copy")
       Unknown(unknown) => for account in unknown.accounts {
         complain("{account} has no quota and no usage. If the name is right, add --new")
       }

@@ -1,5 +1,6 @@
 // The folder that holds the quota file, its backup and the usage file.
 import file_changes { Snapshot }
+import file_details
 import io
 import ./changes { State, Wanted }
 import ./lines { Problem }
@@ -12,6 +13,8 @@ fn usage_path(folder: Path) -> Path { "{folder}/usage" }
 fn lock_path(folder: Path) -> Path { "{folder}/" }  // It's the folder itself that's locked.
 
 pub data BadFile { path: Text, problems: List<Problem> }
+
+pub data LinkedToBackup { quotas: Text, backup: Text }
 
 fn bad_file(path: Path, problem: Problem) -> BadFile {
   BadFile { path: path.display(), problems: [problem] }
@@ -29,6 +32,15 @@ fn state_of(folder: Path, quotas_text: Str) -> State {
 
 pub fn load(folder: Path) -> State { state_of(folder, io.read_text(quotas_path(folder))) }
 
+// A save follows a symbolic link, so one that leads to `backup` would overwrite it. A hard link
+// does no harm, since each name is given a new file.
+fn refuse_link_to(backup: Path, quotas: Path) {
+  is_link = file_details.metadata(quotas, follow: false)?.kind == :link
+  if is_link and io.is_same_file(quotas, backup) {
+    fail LinkedToBackup { quotas: quotas.display(), backup: backup.display() }
+  }
+}
+
 // It's staged and not just saved, so that it gets the quota file's owner and permissions.
 fn back_up(folder: Path, contents: [u8]) {
   // The file that holds these contents is the one that becomes the backup, and durably.
@@ -43,6 +55,8 @@ fn back_up(folder: Path, contents: [u8]) {
   claim if succeeds { io.rename returned _ }
 
   draft: Path = "{folder}/quotas.bak.new"
+  refuse_link_to(backup_path(folder), quotas_path(folder))
+  refuse_link_to(draft, quotas_path(folder))
   io.remove(draft)  // A crash may have left one.
   io.stage(quotas_path(folder), contents, at: draft)
   io.rename(draft, backup_path(folder))

@@ -71,7 +71,7 @@ test "the backup is no easier to read than the quota file" {
 test "a quota file that's a link to its backup isn't replaced" {
   io.rename("box/quotas", "box/quotas.bak")
   file_details.make_symlink("quotas.bak", "box/quotas")
-  expect update("box", lowered_for_ann) fails
+  expect update("box", lowered_for_ann) fails LinkedToBackup { .. }
   expect quotas() == sample_quotas
 }
 

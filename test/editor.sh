@@ -70,3 +70,12 @@ echo 'files soft 7' > template
 for n in 1 2 3 4 5 6 7 8; do "$PROGRAM" --dir box --new --template template "new$n" > /dev/null & done
 wait
 [ "$(grep -c '^user new. .* files 7 unlimited' box/quotas)" = 8 ]
+
+# A quota file that's a link to its backup is refused, since the save would overwrite the backup.
+cp box/quotas.bak before
+ln -sf quotas.bak box/quotas
+code=0
+"$PROGRAM" --dir box --template template ann > out 2> err || code=$?
+[ "$code" = 1 ]
+cmp before box/quotas.bak
+grep -qx 'editquota: box/quotas is a link to the same file as box/quotas.bak. Make it a copy' err
