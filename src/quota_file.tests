@@ -48,6 +48,13 @@ test "an untouched line keeps its white space" {
     == "{ann}\n{untouched}\n{bo}\n"
 }
 
+test "a byte-order mark is skipped, and stays in the file" {
+  changed = Map.of_pairs([(user("ann"), small_record())])
+  above = each("", "\n", "# Quotas\n", "{staff_line}\n")
+  expect QuotaFile.parse("\u{feff}{above}{ann_line}").text_with(changed)
+    == "\u{feff}{above}user ann  {small_text}"
+}
+
 test "a rewritten line keeps a grace start, to the microsecond" {
   start = each("0000-01-01T00:00:00Z", "1969-12-31T23:59:59.5Z", "9999-12-31T23:59:59.999999Z")
   line = "user ann  space 1B 2B 1h {start}  files 3 4 2h 2027-01-03T09:00:00Z"
