@@ -145,6 +145,23 @@ test "a file that's missing or isn't UTF-8 stops the command before any editor" 
   })
 }
 
+// The same text, as other systems' editors may save it.
+fn in_any_style(text: Str) -> Text {
+  each("", "\u{feff}") + text.replace("\n", each("\n", "\r\n"))
+}
+
+test "every file means the same with a byte-order mark, or with CR LF" with scenarios {
+  with_tool(() => {
+    quotas = in_any_style("user ann  space 5G 6G 7d -  files 1 2 7d -\n# The end\n")
+    write_file("quotas", quotas)
+    write_file("usage", in_any_style(sample_usage))
+    write_file("tight", in_any_style("space soft 3G\n"))
+    expect run_command("-t tight ann").exit_code == 0
+    expect read_file("quotas") == quotas.replace("5G 6G 7d -", "3G 6G 7d 2027-03-01T09:00:01Z")
+    expect read_file("quotas.bak") == quotas
+  })
+}
+
 test "every unknown name and every bad line of a template is reported" with scenarios {
   with_tool(() => {
     expect_refusal(each("di ann ed", "-t tight di ann ed"), [
