@@ -32,5 +32,5 @@
 - When an edit isn't saved, the text is kept in a private temporary file, which the message names. That includes an edit that's stopped by Ctrl-C, a hang-up or a plain `kill`. If that file can't be written, the message says why, and the text is lost.
 - While the editor is open, Ctrl-C is left to it. At other times, a signal gives the command 5 seconds to keep the text, and a second Ctrl-C ends it at once.
 - The summary asks for no confirmation. If it can't be printed, nothing is saved.
-- Both files have to exist, and be UTF-8. A bad or repeated line in either stops the command, with its line number.
+- Both files have to exist, and be UTF-8. A byte-order mark at the start of a line is skipped, and stays in `quotas`. A bad or repeated line in either stops the command, with its line number.
 - `quotas` and `usage` may be symbolic links, but only to files inside their folder. A save is refused if `quotas` is a link to the same file as the backup.

@@ -15,13 +15,19 @@ pub fn unexpected(word: Str, expected: Str) -> BadLine {
   BadLine { message: "expected {expected}, but found \"{word}\"" }
 }
 
+// Some editors begin a file with this. It's no part of the first word.
+pub const byte_order_mark = "\u{feff}"
+
 fn without_comment(line: Str) -> Str { line.cut('#').0 }
 
-pub fn words_of(line: Str) -> List<Str> { without_comment(line).words().list() }
+pub fn words_of(line: Str) -> List<Str> {
+  without_comment(line.trim_prefix(byte_order_mark)).words().list()
+}
 
-// Replaces a line's words, and keeps its comment and its carriage return.
+// Replaces a line's words, and keeps its byte-order mark, its comment and its carriage return.
 pub fn with_words(line: Str, words: Str) -> Text {
-  words + line[without_comment(line).trim_end().size..]
+  replaced = words + line[without_comment(line).trim_end().size..]
+  if line.starts_with(byte_order_mark) { byte_order_mark + replaced } else { replaced }
 }
 
 expect words_of(" a\tb  c# d\r") == ["a", "b", "c"]

@@ -5,7 +5,7 @@ part proofs/quota_file
 
 import time
 import ./accounts { Account }
-import ./lines { BadLine, unexpected }
+import ./lines { BadLine, byte_order_mark, unexpected }
 import ./quota { Limit, Quota }
 import ./units { ByResource, Resource }
 
@@ -27,7 +27,7 @@ pub spec fn QuotaFile.source_lines(self) -> [[u8]] { @lines.map(line => line.tex
 
 // Whether the line begins with this account's kind and name.
 pub spec fn is_line_of(line: [u8], account: Account) -> Bool {
-  words = line.cut('#').0.word_list()
+  words = (line.strip_prefix(byte_order_mark) else line).cut('#').0.word_list()
   words.size >= 2 and words[0] == account.kind.name and words[1] == account.name
 }
 
@@ -42,8 +42,12 @@ pub spec fn keeps_other_lines(was: [[u8]], written: [u8], changed: Map<Account, 
   }
 }
 
+spec fn begins_with(line: [u8], start: [u8]) -> Bool {
+  line.starts_with(start) or line.starts_with(byte_order_mark.bytes + start)
+}
+
 spec fn has_line_starting(text: [u8], start: [u8]) -> Bool {
-  any line in text.parts('\n') { line.starts_with(start) }
+  any line in text.parts('\n') { begins_with(line, start) }
 }
 
 const layout = "user|group NAME space SOFT HARD GRACE START files SOFT HARD GRACE START"
@@ -135,7 +139,7 @@ fn QuotaFile.lines_with(self, changed: Map<Account, Record>) -> List<Text> {
   // A changed account's line begins with its new record.
   claim every index, line in @lines {
     if line.account is some(account) and changed.get(account) is some(record) {
-      result[index].starts_with(record_text(account, record))
+      begins_with(result[index], record_text(account, record))
     }
   }
 
