@@ -87,6 +87,13 @@ fn edit_by_hand(options: Options, folder: Path, edit draft: Draft) {
       }
   }
 
+  // A conflict is only reported if an edited account has one.
+  claim if fails Conflict(conflict) {
+    conflict.accounts.size > 0
+      and last State.conflicts returned found
+      and conflict.accounts == found
+  }
+
   shown = store.load(folder)
   wanted = editor.ask(shown, chosen_accounts(options, shown), edit draft)
   commit(folder, latest => {

@@ -146,12 +146,23 @@ fn QuotaFile.lines_with(self, changed: Map<Account, Record>) -> List<Text> {
   @lines.map(line => line.text_with(changed))
 }
 
+spec fn QuotaFile.is_new_record(self, line: [u8], changed: Map<Account, Record>) -> Bool {
+  any account, record in changed {
+    not @records.has(account) and line == record_text(account, record)
+  }
+}
+
 // The whole file, with these records in place of the old ones. New accounts go at the end.
 pub fn QuotaFile.text_with(self, changed: Map<Account, Record>) -> Text {
   claim keeps_other_lines(@source_lines(), result, changed)
 
   // No changed record is left out.
   claim every account, record in changed { has_line_starting(result, record_text(account, record)) }
+
+  // No line is added but the record of an account that had none.
+  claim every index, line in result.parts('\n') {
+    index < @lines.size or line.size == 0 or @is_new_record(line, changed)
+  }
 
   new_lines = @lines_with(changed)
   var text = new_lines.join("\n")
@@ -163,6 +174,10 @@ pub fn QuotaFile.text_with(self, changed: Map<Account, Record>) -> Text {
       if @records.has(done) or not _rest.has(done) {
         has_line_starting(text, record_text(done, written))
       }
+    }
+
+    invariant every index, row in text.parts('\n') {
+      index < @lines.size or row.size == 0 or @is_new_record(row, changed)
     }
 
     if @records.has(account) { continue }

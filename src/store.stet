@@ -97,6 +97,11 @@ pub fn update<E>(folder: Path, decide: fn(State) -> Wanted fails E) -> Bool {
   claim Snapshot.replace_if_unchanged.calls.size <= 1
   claim if succeeds { result == Snapshot.replace_if_unchanged returned _ }
 
+  // "No changes" is only the answer if the chosen limits are the ones on record.
+  claim if succeeds {
+    last State.is_changed_by returned is_changed and result == is_changed
+  }
+
   claim never uses files except [
     files.read,
     io.lock,

@@ -16,7 +16,7 @@ proof fn join_splits_back(rows: [[u8]]) {
   if rows.size > 1 { join_splits_back(rows[..rows.size - 1]) }
 }
 
-// A line that's added after a line feed is a line of its own, and the earlier ones are kept.
+// A line that's added after a line feed is the only new line, and the earlier ones are kept.
 proof fn added_line_keeps_lines(text: [u8], line: [u8], rows: [[u8]]) {
   require begins_with_lines(text, rows), not line.has('\n')
 
@@ -25,6 +25,10 @@ proof fn added_line_keeps_lines(text: [u8], line: [u8], rows: [[u8]]) {
   claim begins_with_lines(next, rows) and has_line_starting(next, line)
   claim every start: List<u8> {
     if has_line_starting(text, start) { has_line_starting(next, start) }
+  }
+
+  claim every index, row in next.parts('\n') {
+    row == line or row.size == 0 or text.parts('\n').get(index) == row
   }
 
   if text.ends_with("\n") {
