@@ -34,8 +34,5 @@ proof fn added_line_keeps_lines(text: [u8], line: [u8], rows: [[u8]]) {
   if text.ends_with("\n") {
     ended = text[..text.size - 1]
     prove text == ended + ['\n'] + []
-    prove text + (line + "\n") == ended + ['\n'] + (line + "\n")
-    parts_join(ended, '\n', [])
-    parts_join(ended, '\n', line + "\n")
   }
 }
