@@ -1,6 +1,10 @@
 # Notes
 
 ## Open questions
+- **Should a running grace period be cleared for an account that has no line in `usage`?** Today it is, when that limit changes, since the account counts as keeping nothing. So if `usage` is cut short, or is being rewritten in place as the editor closes, someone who's still over loses their start, and someone who's newly over gets none. The alternative is to require a line for every account that's edited.
+- **Should a failed save keep the older backup?** The backup is replaced first. If the new file then can't be written, as on a full disk, `quotas` is intact, but `quotas.bak` is a copy of it and the version before is gone. The alternative is to keep more than one backup.
+- **Is it close enough that grace begins just before the new file is written?** The start has to be in that file, so it can be earlier than the replacement by the time that writing takes. With a million accounts it was up to 0.2 s early, and a stalled disk would make it more. The alternative is to add a margin to every start.
+- **Should `quotas` or `usage` be allowed to be a link to another folder?** Today that's refused, with the runtime's own message about limits. Allowing it would let whoever can plant a link in the folder choose which file the administrator reads or replaces.
 - **May a hard level be set below what a user already keeps?** The spec says that a hard level "can never be exceeded". That's read as a rule for whatever enforces the quotas, so the edit is accepted, and the summary warns that the user can add nothing more. Refusing it would let one heavy user hold up a template for everybody.
 - **What about a user who was over the soft level, but has no grace start on record?** There's none to keep, so their grace begins when that limit is next changed.
 - **Is a template a file, or another user?** Here it's a file of settings, so that it can change one value and leave the rest.
