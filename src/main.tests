@@ -177,6 +177,24 @@ test "every unknown name and every bad line of a template is reported" with scen
   })
 }
 
+const ann_in_grace = "user ann space 5G 9G 7d 2020-01-03T09:00:00Z files 1000 2000 7d -\n"
+const bo_within = "user bo space 5G 9G 7d - files 1000 2000 7d -\n"
+
+fn no_usage_message(account: Str) -> Text {
+  "{account} has a grace start but no line in usage, so nothing was changed"
+}
+
+test "a limit with a grace start can't be changed without a line in usage" with scenarios {
+  with_tool(() => {
+    write_file("quotas", ann_in_grace + bo_within)
+    write_file("usage", "user bo 4G 10\n")
+    write_file("lower", "space soft 3G\n")
+    expect_refusal("-t lower {each("bo ann", "ann", "--new ann ann")}", [
+      no_usage_message("user ann"),
+    ])
+  })
+}
+
 test "if the summary can't be printed, nothing is saved" with scenarios {
   with_tool(() => {
     type_in_editor(["soft   5G => soft 3G"])
