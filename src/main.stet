@@ -7,6 +7,7 @@ import ./accounts { Account, Kind, Name }
 import ./changes { State, Wanted }
 import ./editor { Draft, Stopped }
 import ./lines { Problems }
+import ./quota_file { QuotaFile }
 import ./store { BadFile, LinkedToBackup }
 import ./summary
 import ./template
@@ -14,6 +15,17 @@ import ./template
 // Apart from the editor's temporary files, everything is written by the function that backs up
 // first.
 claim never uses files except [files.read, store.update, editor.run_editor, Draft.keep]
+
+// Whatever is written, an account's grace starts only change if `usage` has a line for it.
+claim before QuotaFile.text_with(_, records) {
+  last State.changed_records(state, _, _) returned changed
+    and identical(records, changed)
+    and every account, next in changed {
+      state.usage.has(account)
+        or (next.space.grace_start == state.record(account).space.grace_start
+          and next.files.grace_start == state.record(account).files.grace_start)
+    }
+}
 
 // Edits the disk quotas of users or groups, in the editor that VISUAL or EDITOR names.
 data Options {
