@@ -1,7 +1,6 @@
 # Notes
 
 ## Open questions
-- **Should a running grace period be cleared for an account that has no line in `usage`?** Today it is, when that limit changes, since the account counts as keeping nothing. So if `usage` is cut short, or is being rewritten in place as the editor closes, someone who's still over loses their start, and someone who's newly over gets none. The alternative is to require a line for every account that's edited.
 - **Should a failed save keep the older backup?** The backup is replaced first. If the new file then can't be written, as on a full disk, `quotas` is intact, but `quotas.bak` is a copy of it and the version before is gone. The alternative is to keep more than one backup.
 - **Is it close enough that grace begins just before the new file is written?** The start has to be in that file, so it can be earlier than the replacement by the time that writing takes. With a million accounts it was up to 0.2 s early, and a stalled disk would make it more. The alternative is to add a margin to every start.
 - **Should `quotas` or `usage` be allowed to be a link to another folder?** Today that's refused, with the runtime's own message about limits. Allowing it would let whoever can plant a link in the folder choose which file the administrator reads or replaces.
@@ -17,6 +16,7 @@
 4. If my text wasn't changed, my record stays the same, byte for byte.
 5. The old quota file is safe in the backup before the new one replaces it.
 6. An edit is saved whole or not at all, and never undoes what somebody else saved meanwhile.
+7. My grace start is never cleared or replaced unless `usage` has a line for me.
 
 ## Other rules
 - Being exactly at a level isn't being over it. A level of 0 allows nothing.
@@ -28,7 +28,9 @@
 - The summary warns of usage above a hard level whenever any part of that limit changes.
 - Space and files are separate: changing one's limit never touches the other's grace start.
 - Usage and grace starts can't be edited. They're read again after the editor closes, and grace goes by those.
-- An account with no line in `usage` keeps nothing. One with no line in `quotas` is unlimited, with 7 days' grace, and gets a line at the end when that changes.
+- If an edit changes any part of a limit that has a start on record, for an account with no line in `usage`, the whole edit is refused, with no summary. That goes by the files as they are at the save. `--new` doesn't lift it, but a line such as `user ann 0 0` does.
+- For any other change, an account with no line in `usage` counts as keeping nothing.
+- An account with no line in `quotas` is unlimited, with 7 days' grace, and gets a line at the end when that changes.
 - A setting or a block that's deleted from the text stays as it was. So does a value that's only respelled, such as 5120M for 5G.
 - A changed line of `quotas` keeps its place and its comment. If nothing changes, the backup isn't replaced either.
 - Closing the reopened editor without a change gives up. So does an editor that exits with an error.

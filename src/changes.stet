@@ -29,7 +29,7 @@ pub fn State.limits(self, account: Account) -> Limits {
   Limits { space: record.space.limit, files: record.files.limit }
 }
 
-// An account that the usage file leaves out keeps nothing.
+// An account that the usage file leaves out counts as keeping nothing.
 pub fn State.used(self, account: Account) -> Used {
   @usage.get(account) else Used { space: 0, files: 0 }
 }
@@ -60,6 +60,30 @@ pub fn State.conflicts(self, shown: State, wanted: Wanted) -> List<Account> {
 
   wanted.keys().filter(account => {
     @limits(account) != shown.limits(account) and @limits(account) != wanted[account]
+  })
+}
+
+fn changes_limit_with_start(was: Quota, next: Limit) -> Bool {
+  was.grace_start is not none and next != was.limit
+}
+
+// The accounts with no line in the usage file, for which `wanted` changes a limit that has a grace
+// start. There's no telling whether that start should be kept.
+pub fn State.starts_without_usage(self, wanted: Wanted) -> List<Account> {
+  claim every account: Account {
+    was = @record(account)
+    result.has(account)
+      == (not @usage.has(account)
+        and wanted.get(account) is some(limits)
+        and ((was.space.grace_start is not none and limits.space != was.space.limit)
+          or (was.files.grace_start is not none and limits.files != was.files.limit)))
+  }
+
+  wanted.keys().filter(account => {
+    (was, limits) = (@record(account), wanted[account])
+    not @usage.has(account)
+      and (changes_limit_with_start(was.space, limits.space)
+        or changes_limit_with_start(was.files, limits.files))
   })
 }
 

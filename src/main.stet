@@ -44,6 +44,7 @@ Options is cli.Cli {
 
 data Unknown { accounts: List<Account> }
 data Conflict { accounts: List<Account> }
+data NoUsage { accounts: List<Account> }
 
 // The accounts that were named, each once. A name that's in neither file is most likely a typo.
 fn chosen_accounts(options: Options, state: State) -> List<Account> {
@@ -59,6 +60,8 @@ fn commit<E>(folder: Path, decide: fn(State) -> Wanted fails E) {
   now = Clock.now()  // This is only for the summary. The store times the change itself.
   is_saved = store.update(folder, state => {
     wanted = decide(state)
+    unmeasured = state.starts_without_usage(wanted)
+    if not unmeasured.is_empty() { fail NoUsage { accounts: unmeasured } }
     io.write_stdout(summary.text(state, wanted, now))
     wanted
   })
@@ -172,6 +175,9 @@ fn run_and_report(options: Options) -> u8 {
       }
       Conflict(conflict) => for account in conflict.accounts {
         complain("somebody else changed the limits of {account} meanwhile, so nothing was changed")
+      }
+      NoUsage(missing) => for account in missing.accounts {
+        complain("{account} has a grace start but no line in usage, so nothing was changed")
       }
     }
 

@@ -195,6 +195,40 @@ test "a limit with a grace start can't be changed without a line in usage" with 
   })
 }
 
+test "a line of zeros is a line, and a limit that's only respelled isn't changed" with scenarios {
+  with_tool(() => {
+    write_file("quotas", ann_in_grace + bo_within)
+    write_file("usage", "user bo 4G 10\n")
+    write_file("same", "space soft 5120M\n")
+    expect run_command("-t same bo ann") == CommandResult { stdout: "No changes.\n" }
+
+    write_file("usage", "user ann 0 0\n")
+    write_file("lower", "space soft 3G\n")
+    expect run_command("-t lower ann") == CommandResult {
+      stdout: """
+        user ann
+          space soft: 5G -> 3G
+          space: 0 in use, within the soft level, so grace is cleared
+        {saved}
+        """,
+    }
+  })
+}
+
+test "each account with a start and no usage is named once, whichever part changes" with scenarios {
+  with_tool(() => {
+    in_grace = "50G 90G 7d 2020-01-03T09:00:00Z files 1000 2000 7d 2020-01-03T09:00:00Z"
+    write_file("quotas", "group staff space {in_grace}\ngroup lab space {in_grace}\n")
+    write_file("usage", "user staff 1G 1500\n")
+    setting = each("soft 900", "hard unlimited", "grace 14d")
+    write_file("t", each("space {setting}", "files {setting}", "space {setting}\nfiles {setting}"))
+    expect_refusal("-g --new -t t staff lab", [
+      no_usage_message("group staff"),
+      no_usage_message("group lab"),
+    ])
+  })
+}
+
 test "if the summary can't be printed, nothing is saved" with scenarios {
   with_tool(() => {
     type_in_editor(["soft   5G => soft 3G"])
@@ -524,6 +558,27 @@ test "grace goes by the usage when the editor closes" with scenarios {
   with_tool(() => {
     expect lower_ann_during(() => write_file("usage", "user ann 3G 800")).exit_code == 0
     expect line_of("user ann").contains("space 3G 6G 7d -")
+  })
+}
+
+test "whether a start has a line in usage goes by the files at the save" with scenarios {
+  with_tool(() => {
+    has_line_at_save = each(true, false)
+    write_file("usage", if has_line_at_save { "" } else { sample_usage })
+    outcome = lower_ann_during(() => {
+      write_file("quotas", sample_quotas.replace("6G 7d -", "6G 7d 2020-01-03T09:00:00Z"))
+      write_file("usage", if has_line_at_save { "user ann 6G 1\n" } else { "" })
+    })
+
+    expect line_of("user ann").contains("2020-01-03T09:00:00Z")
+    if has_line_at_save {
+      expect outcome.exit_code == 0 and line_of("user ann").contains("space 3G 6G")
+    } else {
+      expect outcome.stderr.lines() is [refusal, _]
+        and refusal == "editquota: {no_usage_message("user ann")}"
+      expect outcome.stdout == "" and draft_of(outcome).contains("soft 3G")
+      expect line_of("user ann").contains("space 5G 6G") and read_file("quotas.bak") is none
+    }
   })
 }
 
