@@ -29,7 +29,8 @@
 - Space and files are separate: changing one's limit never touches the other's grace start.
 - Usage and grace starts can't be edited. They're read again after the editor closes, and grace goes by those.
 - If an edit changes any part of a limit that has a start on record, for an account with no line in `usage`, the whole edit is refused, with no summary. That goes by the files as they are at the save. `--new` doesn't lift it, but a line such as `user ann 0 0` does.
-- For any other change, an account with no line in `usage` counts as keeping nothing.
+- For any other change, an account with no line in `usage` counts as keeping nothing. If it's in `quotas`, its paragraph of the summary ends with a warning.
+- For an account with no line in `usage`, the editor's text says that in place of an amount. It shows a start, but not when that grace ends, since it may not be running.
 - An account with no line in `quotas` is unlimited, with 7 days' grace, and gets a line at the end when that changes.
 - A setting or a block that's deleted from the text stays as it was. So does a value that's only respelled, such as 5120M for 5G.
 - A changed line of `quotas` keeps its place and its comment. If nothing changes, the backup isn't replaced either.

@@ -229,6 +229,46 @@ test "each account with a start and no usage is named once, whichever part chang
   })
 }
 
+test "without a line in usage, a change to the other limit goes ahead" with scenarios {
+  with_tool(() => {
+    write_file("quotas", ann_in_grace + bo_within)
+    write_file("usage", "user bo 4G 10\n")
+    write_file("fewer", "files soft 500\n")
+    expect run_command("-t fewer ann bo") == CommandResult {
+      stdout: """
+        user ann
+          files soft: 1000 -> 500
+          warning: no line in usage, so it counts as keeping nothing
+        user bo
+          files soft: 1000 -> 500
+        {saved}
+        """,
+    }
+
+    expect line_of("user ann")
+      == "user ann  space 5G 9G 7d 2020-01-03T09:00:00Z  files 500 2000 7d -"
+    expect run_command("-t fewer ann bo") == CommandResult { stdout: "No changes.\n" }
+  })
+}
+
+test "an account that's in neither file gets no warning about usage" with scenarios {
+  with_tool(() => {
+    write_file("quotas", bo_within)
+    write_file("usage", "")
+    write_file("lower", "space soft 3G\n")
+    expect run_command("--new -t lower bo cy") == CommandResult {
+      stdout: """
+        user bo
+          space soft: 5G -> 3G
+          warning: no line in usage, so it counts as keeping nothing
+        user cy
+          space soft: unlimited -> 3G
+        {saved}
+        """,
+    }
+  })
+}
+
 test "if the summary can't be printed, nothing is saved" with scenarios {
   with_tool(() => {
     type_in_editor(["soft   5G => soft 3G"])

@@ -5,7 +5,7 @@ import ./accounts { Account, Kind }
 import ./changes { State, Wanted }
 import ./edits { Edit }
 import ./lines { BadLine, Problem, Problems }
-import ./quota { Amount, Quota }
+import ./quota { Amount, Level, Quota }
 import ./units { Resource }
 
 const help = """
@@ -15,21 +15,27 @@ const help = """
 
   """
 
-fn grace_note(quota: Quota, used: Amount, now: Moment) -> Text {
-  is_over = quota.limit.soft.is_exceeded_by(used)
-  match quota.grace_start {
-    some(start) if is_over => units.grace_text(start, quota.limit.grace, now)
-    some(start) => "began {units.time_text(start)}, but usage is back within the soft level"
-    none => "not begun"
+fn grace_note(quota: Quota, used: Amount?, now: Moment) -> Text {
+  start = quota.grace_start else return "not begun"
+  match used {
+    none => "began {units.time_text(start)}"
+    some(amount) if quota.limit.soft.is_exceeded_by(amount) =>
+      units.grace_text(start, quota.limit.grace, now)
+    some(_) => "began {units.time_text(start)}, but usage is back within the soft level"
   }
 }
 
-fn quota_lines(resource: Resource, quota: Quota, used: Amount, now: Moment) -> Text {
+fn usage_note(resource: Resource, level: Level, used: Amount?) -> Text {
+  amount = used else return "no line in usage"
+  in_use = "{resource.usage_text(amount)} in use"
+  if level.is_exceeded_by(amount) { "{in_use}, which is over" } else { in_use }
+}
+
+// `used` is none if the usage file has no line for the account.
+fn quota_lines(resource: Resource, quota: Quota, used: Amount?, now: Moment) -> Text {
   limit = quota.limit
-  in_use = "{resource.usage_text(used)} in use"
   levels = [("soft", limit.soft), ("hard", limit.hard)].map(((field, level)) => {
-    note = if level.is_exceeded_by(used) { "{in_use}, which is over" } else { in_use }
-    setting_line(resource, field, resource.level_text(level), note)
+    setting_line(resource, field, resource.level_text(level), usage_note(resource, level, used))
   })
 
   levels.join("")
@@ -45,9 +51,9 @@ pub fn render(state: State, accounts: [Account], now: Moment) -> Text {
   for account in accounts {
     text.add("\n{account}\n")
     record = state.record(account)
-    used = state.used(account)
+    used = state.usage.get(account)
     for resource in Resource.all {
-      text.add(quota_lines(resource, record.of(resource), used.of(resource), now))
+      text.add(quota_lines(resource, record.of(resource), used?.of(resource), now))
     }
   }
 

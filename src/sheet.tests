@@ -1,7 +1,7 @@
 import time
 import ./changes { Limits }
 import ./helpers { sample_now, sample_state, user }
-import ./quota { Level, Limit }
+import ./quota { Limit }
 import ./quota_file { QuotaFile, Record }
 import ./usage
 
@@ -58,9 +58,26 @@ test "each resource has its own notes, and being at a level isn't being over it"
 }
 
 test "a start that no longer counts is shown as such" {
-  state = State { ..sample_state(), usage: usage.parse(each("", "user bo 1G 10")) }
+  state = State { ..sample_state(), usage: usage.parse(each("user bo 0 0", "user bo 1G 10")) }
   expect render(state, [user("bo")], sample_now)
     .contains("# began 2027-02-27T12:00:00Z, but usage is back within the soft level\n")
+}
+
+test "with no line in usage, the text says so, and doesn't judge a start" {
+  state = State { ..sample_state(), usage: usage.parse("group bo 1 1") }
+  expect render(state, [user("bo")], sample_now) == """
+    {help}
+    user bo
+      space soft   1G          # no line in usage
+      space hard   3G          # no line in usage
+      space grace  7d          # began 2027-02-27T12:00:00Z
+      files soft   1000        # no line in usage
+      files hard   2000        # no line in usage
+      files grace  7d          # not begun
+
+    """
+
+  expect render(state, [user("nobody")], sample_now).count("# no line in usage\n") == 4
 }
 
 test "only the accounts whose values were changed are returned" {

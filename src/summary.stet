@@ -52,8 +52,12 @@ pub fn text(state: State, wanted: Wanted, now: Moment) -> Text {
       quota_lines(resource, was.of(resource), limits.of(resource), used.of(resource), now)
     })
 
-    if not report.is_empty() { summary.add("{account}\n") }
+    if report.is_empty() { continue }
+    summary.add("{account}\n")
     for line in report { summary.add("  {line}\n") }
+    if state.file.records.has(account) and not state.usage.has(account) {
+      summary.add("  warning: no line in usage, so it counts as keeping nothing\n")
+    }
   }
 
   summary
