@@ -652,6 +652,51 @@ test "neither a slow backup nor a wait for the lock is spent from the grace" wit
   })
 }
 
+const ann_summary = "user ann\n  space soft: 5G -> 4.5G\n"
+
+fn names_in_box() -> List<Text> { io.list_names("box") }
+
+// Gives box/ the sample files, and returns a command that prints `ann_summary` for them.
+fn set_up_box() -> Str {
+  write_file("box/quotas", sample_quotas)
+  write_file("box/usage", sample_usage)
+  write_file("lower", "space soft 4.5G\n")
+  "-d box -t lower ann"
+}
+
+test "with room for the backup but not for the new file, the older backup stays" with scenarios {
+  with_tool(() => {
+    command = set_up_box()
+    older: Text? = each(some("older"), none)
+    if older is some(text) { write_file("box/quotas.bak", text) }
+    names = names_in_box()
+    scenarios.main_host().edit_disk(disk => { disk.free_bytes = sample_quotas.size + 10 })
+    outcome = run_command(command)
+    expect read_file("box/quotas") == sample_quotas and read_file("box/quotas.bak") == older
+    expect names_in_box() == names
+    expect outcome == CommandResult {
+      exit_code: 1,
+      stdout: ann_summary,
+      stderr: "editquota: box/quotas: the disk is full, so nothing was changed\n",
+    }
+  })
+}
+
+test "if the backup is a folder, nothing is changed or left behind" with scenarios {
+  with_tool(() => {
+    command = set_up_box()
+    write_file("box/quotas.bak/note", "kept\n")
+    outcome = run_command(command)
+    expect names_in_box() == ["quotas", "quotas.bak", "usage"]
+    expect read_file("box/quotas") == sample_quotas and read_file("box/quotas.bak/note") == "kept\n"
+    expect outcome == CommandResult {
+      exit_code: 1,
+      stdout: ann_summary,
+      stderr: "editquota: box/quotas.bak: it's a folder, so nothing was changed\n",
+    }
+  })
+}
+
 // None of these begins a grace period, whose time would depend on the order.
 table Concurrent | arguments: Str {
   raise_ann      | "-t roomy ann"
