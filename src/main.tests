@@ -697,6 +697,76 @@ test "if the backup is a folder, nothing is changed or left behind" with scenari
   })
 }
 
+// What each name in box/ holds.
+fn box_files() -> Map<Text, Text?> {
+  Map.of(names_in_box(), name => (name, read_file("box/{name}")))
+}
+
+// Expects a command from `set_up_box` to have made its edit and a backup, or else to have left
+// box/ as it was `before`, and to say which.
+fn expect_saved_or_untouched(before: Map<Text, Text?>, outcome: CommandResult) {
+  if read_file("box/quotas") == sample_quotas {
+    expect box_files() == before and outcome.exit_code != 0
+    if outcome.stdout == ann_summary { expect outcome.stderr.contains("nothing was changed") }
+  } else {
+    expect read_file("box/quotas") is some(quotas) and quotas.contains("space 4.5G 6G")
+    expect read_file("box/quotas.bak") == sample_quotas
+    expect not outcome.stderr.contains("nothing was changed")
+  }
+}
+
+table Fault      | last_step: Int {
+  one_call_fails | 120
+  syncs_fail     | 8
+  space_runs_out | 12
+}
+
+test "wherever the disk fails, the edit is saved or the folder is as it was" with scenarios {
+  set_time_limit(120s)
+  with_tool(() => {
+    command = set_up_box()
+    if each(true, false) { write_file("box/quotas.bak", "older") }
+    before = box_files()
+    fault = each(Fault.all)
+    step = each(0..=fault.last_step)
+    has_links = each(true, false)
+    scenarios.main_host().edit_disk(disk => {
+      disk.supports_links = has_links
+      match fault {
+        :one_call_fails => disk.failing_calls = [step]
+        :syncs_fail => disk.syncs_before_failure = step
+        :space_runs_out => disk.free_bytes = step * 50
+      }
+    })
+
+    outcome = run_command(command)
+    scenarios.main_host().edit_disk(disk => { disk.failing_calls = [] })
+    expect_saved_or_untouched(before, outcome)
+    if step == fault.last_step {  // So no step was left out.
+      expect outcome.exit_code == 0 and names_in_box() == ["quotas", "quotas.bak", "usage"]
+    }
+  })
+}
+
+test "whenever a signal stops a save, it's made or the folder is as it was" with scenarios {
+  with_tool(() => {
+    command = set_up_box()
+    if each(true, false) { write_file("box/quotas.bak", "older") }
+    before = box_files()
+    scenarios.set_disk_fault(:slow(200ms), optional: true)
+    process = start_command(command)
+    steps = each(1..=20)
+    scenarios.wait(100ms * steps)
+    if steps == 20 { expect process.exit_code() == 0 }  // So no part was left out.
+    process.signal(:int)
+
+    exit_code = process.wait_for_exit(5m) else panic("the command didn't end")
+    outcome = CommandResult { exit_code, stdout: process.stdout(), stderr: process.stderr() }
+    expect_saved_or_untouched(before, outcome)
+    expect names_in_box().all(name => name is "quotas" | "quotas.bak" | "usage")
+  })
+}
+
 // None of these begins a grace period, whose time would depend on the order.
 table Concurrent | arguments: Str {
   raise_ann      | "-t roomy ann"

@@ -59,6 +59,28 @@ test "after a power cut, the quota file is the old one, or else the backup is" {
   }
 }
 
+test "after a power cut, the backup is the older one or the new one" {
+  for name in ["quotas", "usage"] { io.save("box/{name}", io.read("box/{name}")) }
+  io.save("box/quotas.bak", "older")
+  has_room = each(true, false)
+  if not has_room { Fs.free_bytes = sample_quotas.size + 10 }
+  cut_after = each(0..=30)
+  Disk.power_loss_after = cut_after
+  _ = update("box", lowered_for_ann) catch _ { false }
+  if cut_after == 30 { expect Disk.power_loss_after > 0 }  // So no step was left out.
+  Disk.restart(each(0..10))
+
+  backup = io.read_text("box/quotas.bak")
+  expect backup == sample_quotas or (backup == "older" and quotas() == sample_quotas)
+
+  // Nothing that's left over gets in the way of the next save.
+  Disk.power_loss_after = -1
+  Fs.free_bytes = 1_000_000
+  if update("box", lowered_for_ann) {
+    expect io.list_names("box") == ["quotas", "quotas.bak", "usage"]
+  }
+}
+
 test "the backup is no easier to read than the quota file" {
   io.save("box/quotas.bak", "older")
   file_details.chmod("box/quotas", 0o640)
