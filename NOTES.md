@@ -1,7 +1,6 @@
 # Notes
 
 ## Open questions
-- **Should a failed save keep the older backup?** The backup is replaced first. If the new file then can't be written, as on a full disk, `quotas` is intact, but `quotas.bak` is a copy of it and the version before is gone. The alternative is to keep more than one backup.
 - **Is it close enough that grace begins just before the new file is written?** The start has to be in that file, so it can be earlier than the replacement by the time that writing takes. With a million accounts it was up to 0.2 s early, and a stalled disk would make it more. The alternative is to add a margin to every start.
 - **Should `quotas` or `usage` be allowed to be a link to another folder?** Today that's refused, with the runtime's own message about limits. Allowing it would let whoever can plant a link in the folder choose which file the administrator reads or replaces.
 - **May a hard level be set below what a user already keeps?** The spec says that a hard level "can never be exceeded". That's read as a rule for whatever enforces the quotas, so the edit is accepted, and the summary warns that the user can add nothing more. Refusing it would let one heavy user hold up a template for everybody.
@@ -17,6 +16,7 @@
 5. The old quota file is safe in the backup before the new one replaces it.
 6. An edit is saved whole or not at all, and never undoes what somebody else saved meanwhile.
 7. My grace start is never cleared or replaced unless `usage` has a line for me.
+8. A save that can't write the new file leaves the quota file and its backup as they were.
 
 ## Other rules
 - Being exactly at a level isn't being over it. A level of 0 allows nothing.
@@ -39,5 +39,8 @@
 - When an edit isn't saved, the text is kept in a private temporary file, which the message names. That includes an edit that's stopped by Ctrl-C, a hang-up or a plain `kill`. If that file can't be written, the message says why, and the text is lost.
 - While the editor is open, Ctrl-C is left to it. At other times, a signal gives the command 5 seconds to keep the text, and a second Ctrl-C ends it at once.
 - The summary asks for no confirmation. If it can't be printed, nothing is saved.
+- When a save fails with `quotas` unchanged, the message includes "nothing was changed", after any summary, and no working file stays in the folder. If it fails once `quotas` may have been replaced, the message says that the edit may not have been saved, and the backup has the old file.
+- After a crash, the backup is the older one or the new one. The next save removes any working files.
+- If a failing disk won't even let the older backup be renamed back, the message says so, and it stays in `quotas.bak.undo` until the next save.
 - Both files have to exist, and be UTF-8. A byte-order mark at the start of a line is skipped, and stays in `quotas`. A bad or repeated line in either stops the command, with its line number.
-- `quotas` and `usage` may be symbolic links, but only to files inside their folder. A save is refused if `quotas` is a link to the same file as the backup.
+- `quotas` and `usage` may be symbolic links, but only to files inside their folder. A save is refused if `quotas` is a link to the same file as the backup, or as a working file.

@@ -8,7 +8,7 @@ import ./changes { State, Wanted }
 import ./editor { Draft, Stopped }
 import ./lines { Problems }
 import ./quota_file { QuotaFile }
-import ./store { BadFile, LinkedToBackup }
+import ./store { BadFile, LinkedToBackup, NotSaved, Unconfirmed }
 import ./summary
 import ./template
 
@@ -62,7 +62,7 @@ fn commit<E>(folder: Path, decide: fn(State) -> Wanted fails E) {
     wanted = decide(state)
     unmeasured = state.starts_without_usage(wanted)
     if not unmeasured.is_empty() { fail NoUsage { accounts: unmeasured } }
-    io.write_stdout(summary.text(state, wanted, now))
+    io.write_stdout(summary.text(state, wanted, now)) catch e { fail store.not_saved(e) }
     wanted
   })
 
@@ -115,7 +115,14 @@ fn edit_by_hand(options: Options, folder: Path, edit draft: Draft) {
     conflicts = latest.conflicts(shown, wanted)
     if not conflicts.is_empty() { fail Conflict { accounts: conflicts } }
     wanted
-  })
+  }) catch failure {
+    // Both files were fine when the editor opened, so it's the save that has failed.
+    match failure {
+      io.Error(e) => fail store.not_saved(e)
+      BadFile(file) => fail NotSaved { reason: file.messages().join("; ") }
+      else => fail failure
+    }
+  }
 }
 
 fn run(options: Options, edit draft: Draft) {
@@ -165,11 +172,18 @@ fn run_and_report(options: Options) -> u8 {
     match failure {
       io.Error(e) => complain(e.unquoted())
       Stopped(stopped) => complain_of_editor(stopped)
-      BadFile(file) => for problem in file.problems {
-        complain("{file.path}:{problem.line_number}: {problem.message}")
+      BadFile(file) => for message in file.messages() { complain(message) }
+      NotSaved(save) => {
+        complain("{save.reason}, so nothing was changed")
+        if save.restore_error is some(e) {
+          complain("but the backup couldn't be put back as it was: {e.unquoted()}")
+        }
       }
-      LinkedToBackup(link) =>
-        complain("{link.quotas} is a link to the same file as {link.backup}. Make it a copy")
+      Unconfirmed(save) => complain("{save.cause.unquoted()}, so the edit may not have been saved")
+      LinkedToBackup(link) => {
+        problem = "{link.quotas} is a link to the same file as {link.backup}"
+        complain("{problem}, so nothing was changed. Make it a copy")
+      }
       Unknown(unknown) => for account in unknown.accounts {
         complain("{account} has no quota and no usage. If the name is right, add --new")
       }

@@ -274,7 +274,7 @@ test "if the summary can't be printed, nothing is saved" with scenarios {
     type_in_editor(["soft   5G => soft 3G"])
     process = start_command("ann", has_piped_output: true)
     process.close_output()
-    expect process.wait_for_exit(5m) == 1
+    expect process.wait_for_exit(5m) == 1 and process.stderr().contains("nothing was changed")
     expect read_file("quotas") == sample_quotas and read_file("quotas.bak") is none
     expect draft_of(CommandResult { exit_code: 1, stderr: process.stderr() }).contains("soft 3G")
   })
@@ -515,7 +515,7 @@ test "Ctrl-C while waiting for the lock keeps the text" with scenarios {
     process = start_command("ann")
     scenarios.wait(2m)
     process.signal(:int)
-    expect process.wait_for_exit(1h) == 130
+    expect process.wait_for_exit(1h) == 130 and process.stderr().contains("nothing was changed")
     expect kept_text(process.stderr()).contains("soft 3G")
     expect read_file("quotas") == sample_quotas
   })
@@ -622,6 +622,22 @@ test "whether a start has a line in usage goes by the files at the save" with sc
   })
 }
 
+test "if a file goes bad while the editor is open, nothing is changed" with scenarios {
+  with_tool(() => {
+    (usage, problem) = each(
+      (some("user ann"), "./usage:1: expected user|group NAME SPACE FILES"),
+      (none, "./usage: no such file or folder"),
+    )
+
+    outcome = lower_ann_during(() => {
+      if usage is some(text) { write_file("usage", text) } else { remove_file("usage") }
+    })
+
+    expect outcome.stderr.starts_with("editquota: {problem}, so nothing was changed\n")
+    expect draft_of(outcome).contains("soft 3G") and read_file("quotas") == sample_quotas
+  })
+}
+
 test "a grace period that began while the editor was open keeps its start" with scenarios {
   with_tool(() => {
     outcome = lower_ann_during(() => {
@@ -717,7 +733,7 @@ fn expect_saved_or_untouched(before: Map<Text, Text?>, outcome: CommandResult) {
 
 table Fault      | last_step: Int {
   one_call_fails | 120
-  syncs_fail     | 8
+  syncs_fail     | 12
   space_runs_out | 12
 }
 

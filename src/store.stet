@@ -1,7 +1,9 @@
 // The folder that holds the quota file, its backup and the usage file.
 import file_changes { Snapshot }
 import file_details
+import file_trees
 import io
+import unix { Metadata }
 import ./changes { State, Wanted }
 import ./lines { Problem }
 import ./quota_file { QuotaFile, keeps_other_lines }
@@ -12,9 +14,26 @@ pub fn backup_path(folder: Path) -> Path { "{folder}/quotas.bak" }
 fn usage_path(folder: Path) -> Path { "{folder}/usage" }
 fn lock_path(folder: Path) -> Path { "{folder}/" }  // It's the folder itself that's locked.
 
+// The working files, which hold the new backup and the older one during a save.
+fn draft_path(folder: Path) -> Path { "{folder}/quotas.bak.new" }
+fn spare_path(folder: Path) -> Path { "{folder}/quotas.bak.undo" }
+
 pub data BadFile { path: Text, problems: List<Problem> }
 
+pub fn BadFile.messages(self) -> List<Text> {
+  @problems.map(problem => "{@path}:{problem.line_number}: {problem.message}")
+}
+
 pub data LinkedToBackup { quotas: Text, backup: Text }
+
+// A save failed without changing the quota file. The backup is as it was too, unless there's a
+// `restore_error`.
+pub data NotSaved { reason: Text, restore_error: io.Error? = none }
+
+// A save failed when it was too late to be sure that the quota file is unchanged.
+pub data Unconfirmed { cause: io.Error }
+
+pub fn not_saved(cause: io.Error) -> NotSaved { NotSaved { reason: cause.unquoted() } }
 
 fn bad_file(path: Path, problem: Problem) -> BadFile {
   BadFile { path: path.display(), problems: [problem] }
@@ -54,16 +73,99 @@ fn back_up(folder: Path, contents: [u8]) {
 
   claim if succeeds { io.rename returned _ }
 
-  draft: Path = "{folder}/quotas.bak.new"
-  refuse_link_to(backup_path(folder), quotas_path(folder))
-  refuse_link_to(draft, quotas_path(folder))
+  draft = draft_path(folder)
   io.remove(draft)  // A crash may have left one.
   io.stage(quotas_path(folder), contents, at: draft)
   io.rename(draft, backup_path(folder))
 }
 
+// Keeps the backup under a second name, so that it can be put back. A hard link takes no space, so
+// it's only copied where one can't be made.
+fn keep_spare(folder: Path) {
+  (backup, spare) = (backup_path(folder), spare_path(folder))
+  io.remove(spare, durable: false)  // A crash may have left one.
+  file_details.make_hard_link(backup, spare) catch _ {
+    io.stage(backup, io.read(backup), at: spare)
+  }
+}
+
+// One that can't be removed does no harm, and is left for the next save.
+fn remove_working_files(folder: Path) {
+  for path in [draft_path(folder), spare_path(folder)] {
+    as_cleanup(() => io.remove(path, durable: false)) catch _ {}
+  }
+}
+
+fn is_unfinished_quotas(name: Str) -> Bool {
+  name.starts_with(".quotas.") and file_trees.is_unfinished(name)
+}
+
+// A failing disk can stop a replacement from removing its own hidden file.
+fn remove_unfinished_quotas(folder: Path) {
+  as_cleanup(() => {
+    for name in io.list_names(folder) {
+      if is_unfinished_quotas(name) { io.remove("{folder}/{name}", durable: false) }
+    }
+  }) catch _ {}
+}
+
+// Makes the backup what it was before the save, which is `older`. This writes and syncs nothing, so
+// it works on a full disk.
+fn restore_backup(folder: Path, older: Metadata?) {
+  backup = backup_path(folder)
+  as_cleanup(() => {
+    if file_details.metadata(backup, follow: false)?.inode == older?.inode { return }
+    if older is none {
+      io.remove(backup, durable: false)
+    } else {
+      io.rename(spare_path(folder), backup, durable: false)
+    }
+  })
+}
+
+// Only fails with an io.Error if it has left the quota file alone.
+fn replace_quotas(folder: Path, old_text: Str, new_text: Str) {
+  // This fails if a program that ignores the lock has written the file since it was read.
+  seen = Snapshot { bytes: copy old_text.bytes }
+  seen.replace_if_unchanged(quotas_path(folder), new_text) catch cause {
+    if cause.reason is :changed { fail cause }
+
+    // The last sync can fail with the new file already in place.
+    current = as_cleanup(() => io.read(quotas_path(folder))) catch _ { fail Unconfirmed { cause } }
+    if current == old_text.bytes { fail cause }
+    remove_working_files(folder)
+    fail Unconfirmed { cause }
+  }
+}
+
 // Grace starts are kept in whole seconds. Rounding down would put one before the change.
 fn moment_of_change() -> Moment { Clock.now().round_up(1s) }
+
+fn save(folder: Path, old_text: Str, state: State, wanted: Wanted) {
+  // Once the quota file has been replaced, its backup stays.
+  claim before restore_backup(_, _) { not Snapshot.replace_if_unchanged returned _ }
+
+  for path in [backup_path(folder), draft_path(folder), spare_path(folder)] {
+    refuse_link_to(path, quotas_path(folder))
+  }
+
+  older = file_details.metadata(backup_path(folder), follow: false)
+  {
+    if older is not none { keep_spare(folder) }
+    back_up(folder, old_text)
+
+    // The clock is read after all that may wait, so that nobody's grace is spent on that.
+    changed = state.changed_records(wanted, moment_of_change())
+    replace_quotas(folder, old_text, state.file.text_with(changed))
+  } catch io.Error(cause) {
+    restore_backup(folder, older) catch e { fail NotSaved { ..not_saved(cause), restore_error: e } }
+    remove_working_files(folder)
+    remove_unfinished_quotas(folder)
+    fail cause
+  }
+
+  remove_working_files(folder)
+}
 
 // Sets the limits that `decide` chooses from the latest state, while other runs wait. Returns
 // false, and rewrites neither the quota file nor its backup, if those are the limits that it
@@ -106,9 +208,24 @@ pub fn update<E>(folder: Path, decide: fn(State) -> Wanted fails E) -> Bool {
     files.read,
     io.lock,
     io.sync_parent,
-    back_up,
+    io.stage,
+    io.rename,
+    io.remove,
+    file_details.make_hard_link,
     Snapshot.replace_if_unchanged,
   ]
+
+  // Only the backup and the working files are removed or renamed.
+  claim before io.remove(path, _) {
+    path == draft_path(folder)
+      or path == spare_path(folder)
+      or path == backup_path(folder)
+      or last is_unfinished_quotas returned true
+  }
+
+  claim before io.rename(from, to, _) {
+    (from == draft_path(folder) or from == spare_path(folder)) and to == backup_path(folder)
+  }
 
   // The time that new grace periods get is within a second after the clock's latest reading.
   claim before State.changed_records(_, _, now) {
@@ -118,23 +235,16 @@ pub fn update<E>(folder: Path, decide: fn(State) -> Wanted fails E) -> Bool {
   // That reading is taken once the backup is done, so a slow backup costs nobody any grace.
   claim before Clock.now() { back_up returned _ }
 
-  _lock = io.lock(lock_path(folder))
+  _lock = io.lock(lock_path(folder)) catch e { fail not_saved(e) }
   old_text = io.read_text(quotas_path(folder))
   state = state_of(folder, old_text)
   wanted = decide(state)
   if not state.is_changed_by(wanted) {
     // An earlier run may have made this same change, and been stopped before it was durable.
-    io.sync_parent(quotas_path(folder))
+    io.sync_parent(quotas_path(folder)) catch e { fail not_saved(e) }
     return false
   }
 
-  back_up(folder, old_text)
-
-  // The clock is read after all that may wait, so that nobody's grace is spent on that.
-  changed = state.changed_records(wanted, moment_of_change())
-
-  // This fails if a program that ignores the lock has written the file since it was read.
-  seen = Snapshot { bytes: copy old_text.bytes }
-  seen.replace_if_unchanged(quotas_path(folder), state.file.text_with(changed))
+  save(folder, old_text, state, wanted) catch io.Error(e) { fail not_saved(e) }
   true
 }

@@ -39,9 +39,29 @@ test "the backup is written before the quota file is replaced" {
 
 test "if the backup fails, the quota file isn't replaced" {
   Fs.rename.answer_next(:failed(each(system.FsError.full, :denied, :other)))
-  expect update("box", lowered_for_ann) fails io.Error { .. }
+  expect update("box", lowered_for_ann) fails NotSaved { restore_error: none, .. }
   expect Disk.publish never called
   expect quotas() == sample_quotas
+}
+
+test "if the older backup can't be put back either, that's reported, and it's kept" {
+  io.save("box/quotas.bak", "older")
+  var reported = 0
+  for step in 0..20 {
+    Fs.free_bytes = sample_quotas.size + 10
+    Fs.failing_changes = [step]
+    _ = update("box", lowered_for_ann) catch NotSaved(failed) {
+      Fs.failing_changes = []
+      if failed.restore_error is not none {
+        reported += 1
+        io.rename("box/quotas.bak.undo", "box/quotas.bak")
+      }
+    }
+
+    expect quotas() == sample_quotas and io.read_text("box/quotas.bak") == "older"
+  }
+
+  expect reported > 0
 }
 
 test "after a power cut, the quota file is the old one, or else the backup is" {
@@ -98,7 +118,7 @@ test "a quota file that's a link to its backup isn't replaced" {
 }
 
 test "however the folder's names are linked, the old quota file is never lost" {
-  names: List<Text> = ["quotas", "quotas.bak", "quotas.bak.new", "other"]
+  names: List<Text> = ["quotas", "quotas.bak", each("quotas.bak.new", "quotas.bak.undo"), "other"]
   real = each(names)
   io.rename("box/quotas", "box/{real}")
 
@@ -113,7 +133,7 @@ test "however the folder's names are linked, the old quota file is never lost" {
 
   before = quotas() catch _ { return }  // The links lead nowhere, so there's nothing to lose.
   is_link = file_details.metadata("box/quotas", follow: false)?.kind == :link
-  has_backup = io.exists("box/quotas.bak") or io.exists("box/quotas.bak.new")
+  has_backup = io.exists("box/quotas.bak") or io.exists("box/{names[2]}")
   is_saved = update("box", lowered_for_ann) catch _ { false }
   if is_saved {
     expect io.read_text("box/quotas.bak") == before
@@ -154,9 +174,9 @@ test "a write by a program that ignores the lock isn't undone" {
   expect update("box", state => {
     io.save("box/quotas", "# restored\n")
     lowered_for_ann(state)
-  }) fails io.Error { reason: :changed, .. }
+  }) fails NotSaved { reason: "box/quotas: it has changed since it was read", restore_error: none }
 
-  expect quotas() == "# restored\n"
+  expect quotas() == "# restored\n" and io.list_names("box") == ["quotas", "usage"]
 }
 
 test "a mistake in either file is reported with the file's name" {

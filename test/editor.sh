@@ -78,4 +78,4 @@ code=0
 "$PROGRAM" --dir box --template template ann > out 2> err || code=$?
 [ "$code" = 1 ]
 cmp before box/quotas.bak
-grep -qx 'editquota: box/quotas is a link to the same file as box/quotas.bak. Make it a copy' err
+grep -qx 'editquota: box/quotas is a link to the same file as box/quotas.bak, so nothing was changed. Make it a copy' err
