@@ -1,5 +1,6 @@
 // These tests run the real main on a simulated machine.
 import exec { Script }
+import file_details
 import io
 import tasks
 import time
@@ -780,6 +781,26 @@ test "whenever a signal stops a save, it's made or the folder is as it was" with
     outcome = CommandResult { exit_code, stdout: process.stdout(), stderr: process.stderr() }
     expect_saved_or_untouched(before, outcome)
     expect names_in_box().all(name => name is "quotas" | "quotas.bak" | "usage")
+  })
+}
+
+// Moves a file from box/ to other/, and leaves a link.
+fn move_out_of_box(name: Str) {
+  io.make_folders("other")
+  io.rename("box/{name}", "other/{name}")
+  file_details.make_symlink_below(io.Folder.open_to_edit("."), "box/{name}", "../other/{name}")
+}
+
+test "a link out of the folder is refused, even from the folder above" with scenarios {
+  with_tool(() => {
+    with_template = set_up_box()
+    command = each(with_template, "-d box ann")
+    name = each("quotas", "usage")
+    move_out_of_box(name)
+    before = read_file("other/{name}")
+    expect_refusal(command, ["box/{name} is a link to a file outside its folder"])
+    expect read_file("other/{name}") == before and names_in_box() == ["quotas", "usage"]
+    expect read_file("seen/1") is none
   })
 }
 
