@@ -2,7 +2,7 @@
 
 ## Open questions
 - **Is it close enough that grace begins just before the new file is written?** The start has to be in that file, so it can be earlier than the replacement by the time that writing takes. With a million accounts it was up to 0.2 s early, and a stalled disk would make it more. The alternative is to add a margin to every start.
-- **Should `quotas` or `usage` be allowed to be a link to another folder?** Today that's refused, with the runtime's own message about limits. Allowing it would let whoever can plant a link in the folder choose which file the administrator reads or replaces.
+- **Is one more line acceptable when a link leads to an outside file that has the same name as one inside?** With `box/quotas` a link to `../other/real`, and a `box/real` too, `other` could be another name for `box`, so the command has to look. The link is refused, but if package.stet doesn't allow that look, the runtime prints its own line before the message. The alternatives are to let the command read any file, or to refuse inside links that are spelled with another name for the folder.
 - **May a hard level be set below what a user already keeps?** The spec says that a hard level "can never be exceeded". That's read as a rule for whatever enforces the quotas, so the edit is accepted, and the summary warns that the user can add nothing more. Refusing it would let one heavy user hold up a template for everybody.
 - **What about a user who was over the soft level, but has no grace start on record?** There's none to keep, so their grace begins when that limit is next changed.
 - **Is a template a file, or another user?** Here it's a file of settings, so that it can change one value and leave the rest.
@@ -43,4 +43,5 @@
 - After a crash, the backup is the older one or the new one. The next save removes any working files.
 - If a failing disk won't even let the older backup be renamed back, the message says so, and it stays in `quotas.bak.undo` until the next save.
 - Both files have to exist, and be UTF-8. A byte-order mark at the start of a line is skipped, and stays in `quotas`. A bad or repeated line in either stops the command, with its line number.
-- `quotas` and `usage` may be symbolic links, but only to files inside their folder. A save is refused if `quotas` is a link to the same file as the backup, or as a working file.
+- `quotas` and `usage` may be symbolic links, but only to files inside their folder, which may itself be reached by a link. One that leads outside is refused, even if nothing is there, before any editor opens and again at the save. A link that only gets back inside by way of an outside link may be refused too, unless that link is to the folder or one above it.
+- A save is refused if `quotas` is a link to the same file as the backup, or as a working file.

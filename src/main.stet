@@ -8,7 +8,7 @@ import ./changes { State, Wanted }
 import ./editor { Draft, Stopped }
 import ./lines { Problems }
 import ./quota_file { QuotaFile }
-import ./store { BadFile, LinkedToBackup, NotSaved, Unconfirmed }
+import ./store { BadFile, LinkedOutside, LinkedToBackup, NotSaved, Unconfirmed }
 import ./summary
 import ./template
 
@@ -180,6 +180,7 @@ fn run_and_report(options: Options) -> u8 {
         }
       }
       Unconfirmed(save) => complain("{save.cause.unquoted()}, so the edit may not have been saved")
+      LinkedOutside(link) => complain("{link.path} is a link to a file outside its folder")
       LinkedToBackup(link) => {
         problem = "{link.quotas} is a link to the same file as {link.backup}"
         complain("{problem}, so nothing was changed. Make it a copy")

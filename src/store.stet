@@ -6,6 +6,7 @@ import io
 import unix { Metadata }
 import ./changes { State, Wanted }
 import ./lines { Problem }
+import ./links
 import ./quota_file { QuotaFile, keeps_other_lines }
 import ./usage
 
@@ -25,6 +26,8 @@ pub fn BadFile.messages(self) -> List<Text> {
 }
 
 pub data LinkedToBackup { quotas: Text, backup: Text }
+
+pub data LinkedOutside { path: Text }
 
 // A save failed without changing the quota file. The backup is as it was too, unless there's a
 // `restore_error`.
@@ -49,7 +52,17 @@ fn state_of(folder: Path, quotas_text: Str) -> State {
   }
 }
 
-pub fn load(folder: Path) -> State { state_of(folder, io.read_text(quotas_path(folder))) }
+// Otherwise whoever can plant a link in the folder would choose which file is read or replaced.
+fn refuse_outside_links(folder: Path) {
+  for path in [quotas_path(folder), usage_path(folder)] {
+    if links.leads_outside(path, folder) { fail LinkedOutside { path: path.display() } }
+  }
+}
+
+pub fn load(folder: Path) -> State {
+  refuse_outside_links(folder)
+  state_of(folder, io.read_text(quotas_path(folder)))
+}
 
 // A save follows a symbolic link, so one that leads to `backup` would overwrite it. A hard link
 // does no harm, since each name is given a new file.
@@ -236,6 +249,7 @@ pub fn update<E>(folder: Path, decide: fn(State) -> Wanted fails E) -> Bool {
   claim before Clock.now() { back_up returned _ }
 
   _lock = io.lock(lock_path(folder)) catch e { fail not_saved(e) }
+  refuse_outside_links(folder)
   old_text = io.read_text(quotas_path(folder))
   state = state_of(folder, old_text)
   wanted = decide(state)

@@ -49,6 +49,14 @@ expect_refusal() {
     [ "$(cat err)" = "editquota: $2/$name is a link to a file outside its folder" ] || fail "$@"
 }
 
+expect_namesake_refusal() {
+  before=$(listing)
+  edit "$@"
+  [ "$code" = 1 ] && [ ! -s out ] && [ ! -e opened ] && [ "$(listing)" = "$before" ] &&
+    [ "$(tail -n 1 err)" = "editquota: $2/$name is a link to a file outside its folder" ] ||
+    fail "$@"
+}
+
 expect_save() {
   set_up
   edit "$@"
@@ -76,6 +84,12 @@ for name in quotas usage; do
     ../via/real "$top/via/sub/real" "$top/via/inner_hop"; do
     from_everywhere expect_save
   done
+
+  # An outside file with the name of one inside is refused too, though the runtime may speak first.
+  target=../other/real
+  set_up
+  cp box/real other/real
+  from_everywhere expect_namesake_refusal
 
   # A link that's made while the editor is open is refused at the save, and the text is kept.
   target=real
