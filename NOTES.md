@@ -1,12 +1,7 @@
 # Notes
 
 ## Open questions
-- **Is it close enough that grace begins just before the new file is written?** The start has to be in that file, so it can be earlier than the replacement by the time that writing takes. With a million accounts it was up to 0.2 s early, and a stalled disk would make it more. The alternative is to add a margin to every start.
 - **Is one more line acceptable when a link leads to an outside file that has the same name as one inside?** With `box/quotas` a link to `../other/real`, and a `box/real` too, `other` could be another name for `box`, so the command has to look. The link is refused, but if package.stet doesn't allow that look, the runtime prints its own line before the message. The alternatives are to let the command read any file, or to refuse inside links that are spelled with another name for the folder.
-- **May a hard level be set below what a user already keeps?** The spec says that a hard level "can never be exceeded". That's read as a rule for whatever enforces the quotas, so the edit is accepted, and the summary warns that the user can add nothing more. Refusing it would let one heavy user hold up a template for everybody.
-- **What about a user who was over the soft level, but has no grace start on record?** There's none to keep, so their grace begins when that limit is next changed.
-- **Is a template a file, or another user?** Here it's a file of settings, so that it can change one value and leave the rest.
-- **What do the quota file and the usage look like?** The spec names no format, so both are text files, which README.md describes. The command doesn't measure usage or enforce limits.
 
 ## Rules that must always hold
 1. No limit has its hard level below its soft level.
@@ -21,6 +16,9 @@
 ## Other rules
 - Being exactly at a level isn't being over it. A level of 0 allows nothing.
 - `unlimited` is above every number, so an unlimited soft level needs an unlimited hard one.
+- A hard level may be set below what an account already keeps.
+- Grace begins just before the new quota file is written, so it can be earlier than the replacement by the time that writing takes.
+- An account that's over its soft level with no start on record gets one at that limit's next change.
 - A new grace start is rounded up to a whole second. Times are shown in UTC, and a changed line's starts are rewritten in UTC, to the microsecond.
 - A start on record is replaced if the account wasn't over its old soft level, since it's left from an earlier excess.
 - Changing a limit so that the account is within its soft level clears its start.
