@@ -1,7 +1,8 @@
 # Notes
 
 ## Open questions
-- **Is one more line acceptable when a link leads to an outside file that has the same name as one inside?** With `box/quotas` a link to `../other/real`, and a `box/real` too, `other` could be another name for `box`, so the command has to look. The link is refused, but if package.stet doesn't allow that look, the runtime prints its own line before the message. The alternatives are to let the command read any file, or to refuse inside links that are spelled with another name for the folder.
+- **Should a mistyped name be refused even if it fails a `--where` test?** Only chosen accounts count toward a refusal, so today `--where over ann anne` just leaves `anne` out, although she's in neither file. She's refused if she passes. Refusing her either way would catch more typos.
+- **What should a dry run with the editor do if the quota folder is also the temporary folder?** It has to keep the text, and mustn't change the folder. Today it's refused before the editor opens, and asks for another `TMPDIR`. A temporary folder that's somewhere below the quota folder is used as usual.
 
 ## Rules that must always hold
 1. No limit has its hard level below its soft level.
@@ -12,6 +13,9 @@
 6. An edit is saved whole or not at all, and never undoes what somebody else saved meanwhile.
 7. My grace start is never cleared or replaced unless `usage` has a line for me.
 8. A save that can't write the new file leaves the quota file and its backup as they were.
+9. A template never changes an account that's excepted, or one that fails a test on the files as they are at the save.
+10. A dry run or a list changes nothing in the folder, the backup included.
+11. On the same files at the same time, a dry run shows exactly the changes that the real run makes.
 
 ## Other rules
 - Being exactly at a level isn't being over it. A level of 0 allows nothing.
@@ -41,5 +45,15 @@
 - After a crash, the backup is the older one or the new one. The next save removes any working files.
 - If a failing disk won't even let the older backup be renamed back, the message says so, and it stays in `quotas.bak.undo` until the next save.
 - Both files have to exist, and be UTF-8. A byte-order mark at the start of a line is skipped, and stays in `quotas`. A bad or repeated line in either stops the command, with its line number.
-- `quotas` and `usage` may be symbolic links, but only to files inside their folder, which may itself be reached by a link. One that leads outside is refused, even if nothing is there, before any editor opens and again at the save. A link that only gets back inside by way of an outside link may be refused too, unless that link is to the folder or one above it.
+- `quotas` and `usage` may be symbolic links, but only to files inside their folder, which may itself be reached by a link. One that leads outside is refused, even if nothing is there, before any editor opens and again at the save. A link that only gets back inside by way of an outside link may be refused too, unless that link is to the folder or one above it. If the outside file has the name of one inside, the runtime may print a line of its own before the refusal.
 - A save is refused if `quotas` is a link to the same file as the backup, or as a working file.
+- `--except` names a user, or a group with `--group`. One that's in neither file is refused, even with `--new` or `--list`. One that wouldn't have been chosen anyway is accepted.
+- Tests look at the limits before the edit. A template chooses from the files and the time at the save, after any wait for the lock. The editor chooses when it opens, and a change is saved even to someone who has since stopped passing.
+- Whatever refuses an edit refuses all of it, but only chosen accounts count. A bad line in either file or in the template is refused even if nobody is chosen.
+- In a test, `used` may be compared with `unlimited`, but `grace` may not. A percentage may be above 100, and any percentage of a soft level of 0 is 0. A `#` doesn't begin a comment.
+- Grace has run out from the very moment that it ends. `expired` needs the excess and the grace to be of the same resource.
+- With the editor, the total's "chosen" counts the accounts that were opened, even if their blocks were deleted.
+- A dry run and a list wait for a save that's under way, and hold nobody up once they've read the files.
+- A dry run gives every refusal, including that of a link to the backup. It doesn't foresee a write that would fail, as on a full disk, without permission, or with a folder in the backup's place.
+- A dry run keeps the editor's text unless it says `No changes.`, and exits with 1 if it can't.
+- A list ends quietly if its reader stops early, as `head` does.
