@@ -1,5 +1,5 @@
 // Works out which records change, and how, when accounts are given new limits.
-import ./accounts { Account }
+import ./accounts { Account, Kind }
 import ./quota { Limit, Quota, follows_grace_rules }
 import ./quota_file { QuotaFile, Record }
 import ./units { ByResource }
@@ -17,6 +17,12 @@ const no_quota = Quota { limit: Limit(:unlimited, :unlimited, 24h * 7) }
 
 pub fn State.knows(self, account: Account) -> Bool {
   @file.records.has(account) or @usage.has(account)
+}
+
+// Everyone in either file, in the order of the quota file and then of the usage.
+pub fn State.accounts_of(self, kind: Kind) -> List<Account> {
+  unrecorded = @usage.keys().filter(account => not @file.records.has(account))
+  (@file.records.keys() + unrecorded).filter(account => account.kind == kind)
 }
 
 // An account with no record has no limits.

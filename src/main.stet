@@ -3,8 +3,9 @@ import exec { ExitStatus }
 import io
 import sockets
 import system
-import ./accounts { Account, Kind, Name }
+import ./accounts { Account, Name }
 import ./changes { State, Wanted }
+import ./choice { Choice, Unknown, UnknownExcepted }
 import ./editor { Draft, Stopped }
 import ./lines { Problems }
 import ./quota_file { QuotaFile }
@@ -29,51 +30,60 @@ claim before QuotaFile.text_with(_, records) {
 
 // Edits the disk quotas of users or groups, in the editor that VISUAL or EDITOR names.
 data Options {
-  names: Names,
-  dir: cli.File?,       // the folder with the files "quotas" and "usage" (default: this one)
-  group: Bool,          // the names are groups, and not users
-  new: Bool,            // accept names that are in neither file
-  template: cli.File?,  // apply the settings in this file, and open no editor
+  names: List<Name>,
+  all: Bool,             // choose everyone in either file
+  excepted: List<Name>,  // leave this one out (may be repeated)
+  dir: cli.File?,        // the folder with the files "quotas" and "usage" (default: this one)
+  group: Bool,           // choose groups, and not users
+  new: Bool,             // accept names that are in neither file
+  template: cli.File?,   // apply the settings in this file, and open no editor
 }
-
-type Names = List<Name> where it.size > 0
+  where all or not names.is_empty(), "expected a NAME or --all",
+    not all or names.is_empty(), "--all can't be used with names",
+    not new or not names.is_empty(), "--new needs a NAME"
 
 Options is cli.Cli {
-  names as "NAME", dir as "-d --dir DIR", group as "-g --group", template as "-t --template FILE"
+  names as "NAME",
+  excepted as "--except NAME",
+  dir as "-d --dir DIR",
+  group as "-g --group",
+  template as "-t --template FILE"
 }
 
-data Unknown { accounts: List<Account> }
+fn Options.choice(self) -> Choice {
+  Choice {
+    kind: if @group { :group } else { :user },
+    names: @names,
+    excepted: @excepted,
+    accepts_new: @new,
+  }
+}
+
 data Conflict { accounts: List<Account> }
 data NoUsage { accounts: List<Account> }
 
-// The accounts that were named, each once. A name that's in neither file is most likely a typo.
-fn chosen_accounts(options: Options, state: State) -> List<Account> {
-  kind: Kind = if options.group { :group } else { :user }
-  chosen = Set.of(options.names.map(name => Account { kind, name })).keys()
-  unknown = chosen.filter(account => not state.knows(account))
-  if not options.new and not unknown.is_empty() { fail Unknown { accounts: unknown } }
-  chosen
-}
+// The limits that are wanted, and how many accounts were chosen for the edit.
+data Plan { wanted: Wanted, chosen_count: Size }
+
+type Outcome = saved | unchanged | nobody_chosen
 
 // Shows a summary of the limits that `decide` chooses, and then saves them.
-fn commit<E>(folder: Path, decide: fn(State) -> Wanted fails E) {
+fn commit<E>(folder: Path, decide: fn(State) -> Plan fails E) -> Outcome {
   now = Clock.now()  // This is only for the summary. The store times the change itself.
+  var is_anyone_chosen = false
   is_saved = store.update(folder, state => {
-    wanted = decide(state)
+    Plan { wanted, chosen_count } = decide(state)
+    is_anyone_chosen = chosen_count > 0
     unmeasured = state.starts_without_usage(wanted)
     if not unmeasured.is_empty() { fail NoUsage { accounts: unmeasured } }
     io.write_stdout(summary.text(state, wanted, now)) catch e { fail store.not_saved(e) }
     wanted
   })
 
-  if is_saved {
-    Console.print("Saved. The old quota file is in {store.backup_path(folder).display()}.")
-  } else {
-    Console.print("No changes.")
-  }
+  if is_saved { :saved } else if is_anyone_chosen { :unchanged } else { :nobody_chosen }
 }
 
-fn apply_template(options: Options, folder: Path, path: Path) {
+fn apply_template(choice: Choice, folder: Path, path: Path) -> Outcome {
   // What's saved is the template's edit, made to the same records that it replaces.
   claim before State.changed_records(latest, saved, _) {
     last template.apply(_, edited, _) returned wanted
@@ -83,7 +93,10 @@ fn apply_template(options: Options, folder: Path, path: Path) {
 
   {
     settings = template.parse(io.read_text(path))
-    commit(folder, state => template.apply(settings, state, chosen_accounts(options, state)))
+    commit(folder, state => {
+      chosen = choice.accounts(state)
+      Plan { wanted: template.apply(settings, state, chosen), chosen_count: chosen.size }
+    })
   } catch Problems(problems) {
     fail BadFile { path: path.display(), problems: problems.all }
   }
@@ -91,7 +104,7 @@ fn apply_template(options: Options, folder: Path, path: Path) {
 
 // No lock is held while the editor is open. So the files are read again afterward, and grace is
 // judged by the usage and the grace starts that they have then.
-fn edit_by_hand(options: Options, folder: Path, edit draft: Draft) {
+fn edit_by_hand(choice: Choice, folder: Path, edit draft: Draft) -> Outcome {
   // What's saved is what the editor gave. Any record that it replaces still has the limits that
   // were shown there, so nobody else's change is undone.
   claim before State.changed_records(latest, saved, _) {
@@ -110,11 +123,13 @@ fn edit_by_hand(options: Options, folder: Path, edit draft: Draft) {
   }
 
   shown = store.load(folder)
-  wanted = editor.ask(shown, chosen_accounts(options, shown), edit draft)
+  chosen = choice.accounts(shown)
+  if chosen.is_empty() { return :nobody_chosen }
+  wanted = editor.ask(shown, chosen, edit draft)
   commit(folder, latest => {
     conflicts = latest.conflicts(shown, wanted)
     if not conflicts.is_empty() { fail Conflict { accounts: conflicts } }
-    wanted
+    Plan { wanted, chosen_count: chosen.size }
   }) catch failure {
     // Both files were fine when the editor opened, so it's the save that has failed.
     match failure {
@@ -127,11 +142,18 @@ fn edit_by_hand(options: Options, folder: Path, edit draft: Draft) {
 
 fn run(options: Options, edit draft: Draft) {
   folder = options.dir?.path() else "."
-  if options.template is some(file) {
-    apply_template(options, folder, file.path())
+  choice = options.choice()
+  outcome = if options.template is some(file) {
+    apply_template(choice, folder, file.path())
   } else {
-    edit_by_hand(options, folder, edit draft)
+    edit_by_hand(choice, folder, edit draft)
   }
+
+  Console.print(match outcome {
+    :saved => "Saved. The old quota file is in {store.backup_path(folder).display()}."
+    :unchanged => "No changes."
+    :nobody_chosen => "No accounts match."
+  })
 }
 
 fn complain(message: Str) { Log.line("editquota: {system.unquoted_line(message)}") }
@@ -187,6 +209,9 @@ fn run_and_report(options: Options) -> u8 {
       }
       Unknown(unknown) => for account in unknown.accounts {
         complain("{account} has no quota and no usage. If the name is right, add --new")
+      }
+      UnknownExcepted(unknown) => for account in unknown.accounts {
+        complain("{account} has no quota and no usage, so --except can't leave it out")
       }
       Conflict(conflict) => for account in conflict.accounts {
         complain("somebody else changed the limits of {account} meanwhile, so nothing was changed")

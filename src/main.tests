@@ -874,3 +874,56 @@ test "a series of edits agrees with a model of the spec" (steps: Steps) with sce
     }
   })
 }
+
+const no_match = CommandResult { stdout: "No accounts match.\n" }
+
+test "--all edits everyone who isn't excepted, and only they can refuse it" with scenarios {
+  with_tool(() => {
+    write_file("loose", "space soft 4G")
+    expect_refusal("--all -t loose", [
+      "loose:1: for user bo, space hard (3G) is below space soft (4G)",
+    ])
+
+    bo = line_of("user bo")
+    expect run_command("--all --except bo -t loose").exit_code == 0
+    expect line_of("user ann").contains("space 4G 6G") and line_of("user cy").contains("space 4G")
+    expect line_of("user bo") == bo and line_of("group staff").contains("space 50G")
+  })
+}
+
+test "an excepted name that's in neither file is refused before any editor" with scenarios {
+  with_tool(() => {
+    expect_refusal("{each("--all", "--all -t tight", "--new edd")} --except edd --except staff", [
+      "user edd has no quota and no usage, so --except can't leave it out",
+      "user staff has no quota and no usage, so --except can't leave it out",
+    ])
+
+    expect read_file("seen/1") is none
+  })
+}
+
+test "if nobody is chosen, it says only that, and opens no editor" with scenarios {
+  with_tool(() => {
+    nobody = each("ann --except ann", "-g --all --except staff")
+    expect run_command("{nobody} {each("", "-t tight")}") == no_match
+    expect read_file("seen/1") is none and read_file("quotas.bak") is none
+
+    expect_refusal("{nobody} -t missing", ["missing: no such file or folder"])
+    write_file("bad", "space soft")
+    expect_refusal("{nobody} -t bad", [`bad:1: expected three words, such as "space soft 5G"`])
+  })
+}
+
+// Expects an exit with 2, although reading any of the files would have failed with 1.
+fn expect_wrong_command_line(arguments: Str, message: Str) {
+  outcome = run_command("-d nowhere {arguments}")
+  expect outcome.exit_code == 2 and outcome.stdout == "" and outcome.stderr.contains(message)
+}
+
+test "options that don't go together are refused before any file is read" with scenarios {
+  with_tool(() => {
+    expect_wrong_command_line("--all ann", "--all can't be used with names")
+    expect_wrong_command_line("--all --new", "--new needs a NAME")
+    expect_wrong_command_line(each("", "-t missing", "--except ann"), "expected a NAME")
+  })
+}

@@ -1,0 +1,30 @@
+// Works out which accounts the command line chooses.
+import ./accounts { Account, Kind, Name }
+import ./changes { State }
+
+// With no names, it starts from every account of its kind.
+pub data Choice { kind: Kind, names: List<Name>, excepted: List<Name>, accepts_new: Bool }
+
+// A name that's in neither file is most likely a typo.
+pub data Unknown { accounts: List<Account> }
+pub data UnknownExcepted { accounts: List<Account> }
+
+fn Choice.accounts_named(self, names: [Name]) -> Set<Account> {
+  Set.of(names.map(name => Account { kind: @kind, name }))
+}
+
+fn Choice.candidates(self, state: State) -> List<Account> {
+  if @names.is_empty() { state.accounts_of(@kind) } else { @accounts_named(@names).keys() }
+}
+
+// The chosen accounts, each once.
+pub fn Choice.accounts(self, state: State) -> List<Account> {
+  spared = @accounts_named(@excepted)
+  mistyped = spared.keys().filter(account => not state.knows(account))
+  if not mistyped.is_empty() { fail UnknownExcepted { accounts: mistyped } }
+
+  chosen = @candidates(state).filter(account => not spared.has(account))
+  unknown = chosen.filter(account => not state.knows(account))
+  if not @accepts_new and not unknown.is_empty() { fail Unknown { accounts: unknown } }
+  chosen
+}
