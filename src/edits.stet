@@ -22,8 +22,7 @@ pub fn Edit.new() -> Edit {
 pub fn Edit.add_setting(edit self, words: [Str], line_number: Int) {
   [resource_word, field, value] = words
     else fail BadLine { message: "expected three words, such as \"space soft 5G\"" }
-  resource =
-    Resource.from_name(resource_word) else fail unexpected(resource_word, "\"space\" or \"files\"")
+  resource = Resource.read(resource_word)
   edit limit = @limits.of(resource)
   was_set = match field {
     "soft" => replace(edit limit.soft, resource.read_level(value)) is not none

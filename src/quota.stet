@@ -39,6 +39,10 @@ pub fn Limit.new(soft: Level, hard: Level, grace: GracePeriod) -> Limit {
 // One account's limit on one resource, and when its grace period began, if one is running.
 pub data Quota { limit: Limit, grace_start: Moment? = none }
 
+pub fn has_run_out(start: Moment, period: GracePeriod, now: Moment) -> Bool {
+  now - start >= period
+}
+
 // What a change of limit does to the grace period.
 pub type GraceEffect = untouched | begins | continues(start: Moment) | ends
 

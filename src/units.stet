@@ -2,11 +2,15 @@
 import settings
 import time
 import ./lines { unexpected }
-import ./quota { Amount, GracePeriod, HardBelowSoft, Level }
+import ./quota { Amount, GracePeriod, HardBelowSoft, Level, has_run_out }
 
 pub table Resource | example: Str {
   space            | "a size such as 500M or 1.5G"
   files            | "a whole number of files"
+}
+
+pub fn Resource.read(word: Str) -> Resource {
+  Resource.from_name(word) else fail unexpected(word, "\"space\" or \"files\"")
 }
 
 // One value for each resource.
@@ -118,7 +122,7 @@ pub fn time_text(moment: Moment) -> Text {
 // Says when a grace period began, and when it ends or ended.
 pub fn grace_text(start: Moment, period: GracePeriod, now: Moment) -> Text {
   end = start + period
-  ending = if end <= now {
+  ending = if has_run_out(start, period, now) {
     "ran out {time_text(end)}"
   } else if end.ms() > time.max_millis {
     "ends after the year 9999"
