@@ -1,9 +1,16 @@
 // Works out which accounts the command line chooses.
 import ./accounts { Account, Kind, Name }
 import ./changes { State }
+import ./conditions { Condition }
 
 // With no names, it starts from every account of its kind.
-pub data Choice { kind: Kind, names: List<Name>, excepted: List<Name>, accepts_new: Bool }
+pub data Choice {
+  kind: Kind,
+  names: List<Name>,
+  conditions: List<Condition>,
+  excepted: List<Name>,
+  accepts_new: Bool,
+}
 
 // A name that's in neither file is most likely a typo.
 pub data Unknown { accounts: List<Account> }
@@ -18,12 +25,16 @@ fn Choice.candidates(self, state: State) -> List<Account> {
 }
 
 // The chosen accounts, each once.
-pub fn Choice.accounts(self, state: State) -> List<Account> {
+pub fn Choice.accounts(self, state: State, now: Moment) -> List<Account> {
   spared = @accounts_named(@excepted)
   mistyped = spared.keys().filter(account => not state.knows(account))
   if not mistyped.is_empty() { fail UnknownExcepted { accounts: mistyped } }
 
-  chosen = @candidates(state).filter(account => not spared.has(account))
+  chosen = @candidates(state).filter(account => {
+    not spared.has(account)
+      and @conditions.all(condition => condition.is_met_by(state, account, now))
+  })
+
   unknown = chosen.filter(account => not state.knows(account))
   if not @accepts_new and not unknown.is_empty() { fail Unknown { accounts: unknown } }
   chosen

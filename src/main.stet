@@ -6,6 +6,7 @@ import system
 import ./accounts { Account, Name }
 import ./changes { State, Wanted }
 import ./choice { Choice, Unknown, UnknownExcepted }
+import ./conditions { Condition }
 import ./editor { Draft, Stopped }
 import ./lines { Problems }
 import ./quota_file { QuotaFile }
@@ -32,28 +33,37 @@ claim before QuotaFile.text_with(_, records) {
 data Options {
   names: List<Name>,
   all: Bool,             // choose everyone in either file
+  tests: List<Text>,     // keep those who pass, as in "space soft = 5G" or "over" (may be repeated)
   excepted: List<Name>,  // leave this one out (may be repeated)
   dir: cli.File?,        // the folder with the files "quotas" and "usage" (default: this one)
   group: Bool,           // choose groups, and not users
   new: Bool,             // accept names that are in neither file
   template: cli.File?,   // apply the settings in this file, and open no editor
 }
-  where all or not names.is_empty(), "expected a NAME or --all",
+  where all or not names.is_empty() or not tests.is_empty(), "expected a NAME, --all or --where",
     not all or names.is_empty(), "--all can't be used with names",
     not new or not names.is_empty(), "--new needs a NAME"
 
 Options is cli.Cli {
   names as "NAME",
+  tests as "--where TEST",
   excepted as "--except NAME",
   dir as "-d --dir DIR",
   group as "-g --group",
   template as "-t --template FILE"
 }
 
+fn read_test(text: Str) -> Condition {
+  Condition.read(text) catch bad {
+    fail cli.invalid("editquota", system.unquoted_line("bad test \"{text}\": {bad.message}"))
+  }
+}
+
 fn Options.choice(self) -> Choice {
   Choice {
     kind: if @group { :group } else { :user },
     names: @names,
+    conditions: @tests.map(text => read_test(text)),
     excepted: @excepted,
     accepts_new: @new,
   }
@@ -68,11 +78,11 @@ data Plan { wanted: Wanted, chosen_count: Size }
 type Outcome = saved | unchanged | nobody_chosen
 
 // Shows a summary of the limits that `decide` chooses, and then saves them.
-fn commit<E>(folder: Path, decide: fn(State) -> Plan fails E) -> Outcome {
-  now = Clock.now()  // This is only for the summary. The store times the change itself.
+fn commit<E>(folder: Path, decide: fn(State, Moment) -> Plan fails E) -> Outcome {
   var is_anyone_chosen = false
   is_saved = store.update(folder, state => {
-    Plan { wanted, chosen_count } = decide(state)
+    now = Clock.now()  // This is only for the tests and the summary. The store times the change.
+    Plan { wanted, chosen_count } = decide(state, now)
     is_anyone_chosen = chosen_count > 0
     unmeasured = state.starts_without_usage(wanted)
     if not unmeasured.is_empty() { fail NoUsage { accounts: unmeasured } }
@@ -93,8 +103,8 @@ fn apply_template(choice: Choice, folder: Path, path: Path) -> Outcome {
 
   {
     settings = template.parse(io.read_text(path))
-    commit(folder, state => {
-      chosen = choice.accounts(state)
+    commit(folder, (state, now) => {
+      chosen = choice.accounts(state, now)
       Plan { wanted: template.apply(settings, state, chosen), chosen_count: chosen.size }
     })
   } catch Problems(problems) {
@@ -123,10 +133,10 @@ fn edit_by_hand(choice: Choice, folder: Path, edit draft: Draft) -> Outcome {
   }
 
   shown = store.load(folder)
-  chosen = choice.accounts(shown)
+  chosen = choice.accounts(shown, Clock.now())
   if chosen.is_empty() { return :nobody_chosen }
   wanted = editor.ask(shown, chosen, edit draft)
-  commit(folder, latest => {
+  commit(folder, (latest, _) => {
     conflicts = latest.conflicts(shown, wanted)
     if not conflicts.is_empty() { fail Conflict { accounts: conflicts } }
     Plan { wanted, chosen_count: chosen.size }
@@ -140,9 +150,8 @@ fn edit_by_hand(choice: Choice, folder: Path, edit draft: Draft) -> Outcome {
   }
 }
 
-fn run(options: Options, edit draft: Draft) {
+fn run(options: Options, choice: Choice, edit draft: Draft) {
   folder = options.dir?.path() else "."
-  choice = options.choice()
   outcome = if options.template is some(file) {
     apply_template(choice, folder, file.path())
   } else {
@@ -188,9 +197,9 @@ fn report_draft(draft: Draft) {
 }
 
 // Returns the exit code.
-fn run_and_report(options: Options) -> u8 {
+fn run_and_report(options: Options, choice: Choice) -> u8 {
   var draft = Draft.nothing
-  run(options, edit draft) catch failure {
+  run(options, choice, edit draft) catch failure {
     match failure {
       io.Error(e) => complain(e.unquoted())
       Stopped(stopped) => complain_of_editor(stopped)
@@ -230,10 +239,11 @@ fn run_and_report(options: Options) -> u8 {
 
 fn main() -> u8 {
   options = cli.read<Options>("editquota") catch e { return cli.report(e) }
+  choice = options.choice() catch e { return cli.report(e) }
 
   // A signal makes the run fail like any other, so that the text is kept.
   (exit_code, received) =
-    sockets.until_signal([:int, :quit, :term, :hup], 5s, () => run_and_report(options))
+    sockets.until_signal([:int, :quit, :term, :hup], 5s, () => run_and_report(options, choice))
   if received is some(signal) { Signals.exit_with_signal(signal) }
   exit_code
 }

@@ -809,6 +809,7 @@ table Concurrent | arguments: Str {
   raise_ann      | "-t roomy ann"
   raise_both     | "-t roomy bo cy"
   lengthen       | "-t patient ann bo"
+  lengthen_some  | "-t patient --where 'space soft < 10G'"
 }
 
 test "two commands at once act as if one ran after the other" with scenarios {
@@ -904,7 +905,7 @@ test "an excepted name that's in neither file is refused before any editor" with
 
 test "if nobody is chosen, it says only that, and opens no editor" with scenarios {
   with_tool(() => {
-    nobody = each("ann --except ann", "-g --all --except staff")
+    nobody = each("ann --except ann", "-g --all --except staff", "--where expired")
     expect run_command("{nobody} {each("", "-t tight")}") == no_match
     expect read_file("seen/1") is none and read_file("quotas.bak") is none
 
@@ -923,7 +924,66 @@ fn expect_wrong_command_line(arguments: Str, message: Str) {
 test "options that don't go together are refused before any file is read" with scenarios {
   with_tool(() => {
     expect_wrong_command_line("--all ann", "--all can't be used with names")
-    expect_wrong_command_line("--all --new", "--new needs a NAME")
+    expect_wrong_command_line("{each("--all", "--where over")} --new", "--new needs a NAME")
     expect_wrong_command_line(each("", "-t missing", "--except ann"), "expected a NAME")
+  })
+}
+
+test "a bad test is quoted before any file is read" with scenarios {
+  with_tool(() => {
+    expect_wrong_command_line(
+      "--where over --where 'space soft > 90%' -t missing",
+      `bad test "space soft > 90%": expected a size such as 500M or 1.5G, or unlimited, but found`,
+    )
+
+    expect_wrong_command_line("--where ''", `bad test "": expected "over", "expired", or four`)
+  })
+}
+
+test "a template chooses by the files as they are once it has the lock" with scenarios {
+  with_tool(() => {
+    lock = io.lock("./")
+    process = start_command("--where over -t tight")
+    scenarios.wait(1m)
+    write_file("usage", "user ann 5.5G 800\nuser bo 1G 10\n")
+    _ = take lock
+    expect process.wait_for_exit(5m) == 0
+    expect line_of("user ann").contains("space 1.5G") and line_of("user bo").contains("space 1G")
+  })
+}
+
+test "grace that runs out during a wait for the lock has expired" with scenarios {
+  with_tool(() => {
+    write_file("quotas", "user bo space 1G 3G 30s 2027-03-01T09:00:00Z files 1000 2000 7d -\n")
+    expect run_command("--where expired -t tight") == no_match
+    lock = io.lock("./")
+    process = start_command("--where expired -t tight")
+    scenarios.wait(1m)
+    _ = take lock
+    expect process.wait_for_exit(5m) == 0
+    expect process.stdout().contains("ran out 2027-03-01T09:00:30Z")
+    expect line_of("user bo").contains("space 1.5G")
+  })
+}
+
+test "the editor chooses when it opens, and saves for someone who no longer passes" with scenarios {
+  with_tool(() => {
+    type_in_editor(["soft   1000 => soft 900"])
+    process = start_command("--where over")
+    scenarios.wait(30s)
+    write_file("usage", "user ann 5.5G 800\nuser bo 1G 10\n")
+    expect process.wait_for_exit(5m) == 0
+    expect read_file("seen/1") is some(seen) and not seen.contains("user ann")
+    expect line_of("user ann").contains("files 1000") and line_of("user bo").contains("files 900")
+  })
+}
+
+test "a start without usage only refuses the edit if that account is chosen" with scenarios {
+  with_tool(() => {
+    write_file("quotas", ann_in_grace + bo_within)
+    write_file("usage", "user bo 4G 10\n")
+    expect_refusal("--where 'space soft = 5G' -t tight", [no_usage_message("user ann")])
+    expect run_command("--where 'space used >= 0' -t tight").exit_code == 0
+    expect read_file("quotas") is some(quotas) and quotas.starts_with(ann_in_grace)
   })
 }

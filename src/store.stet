@@ -243,10 +243,10 @@ pub fn update<E>(folder: Path, decide: fn(State) -> Wanted fails E) -> Bool {
   // The time that new grace periods get is within a second after the clock's latest reading.
   claim before State.changed_records(_, _, now) {
     last Clock.now returned reading and 0s <= now - reading < 1s
-  }
+  } except [decide]
 
   // That reading is taken once the backup is done, so a slow backup costs nobody any grace.
-  claim before Clock.now() { back_up returned _ }
+  claim before Clock.now() { back_up returned _ } except [decide]
 
   _lock = io.lock(lock_path(folder)) catch e { fail not_saved(e) }
   refuse_outside_links(folder)
