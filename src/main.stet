@@ -16,7 +16,13 @@ import ./template
 
 // Apart from the editor's temporary files, everything is written by the function that backs up
 // first.
-claim never uses files except [files.read, store.update, editor.run_editor, Draft.keep]
+claim never uses files except [
+  files.read,
+  store.load_between_saves,
+  store.update,
+  editor.run_editor,
+  Draft.keep,
+]
 
 // Whatever is written, an account's grace starts only change if `usage` has a line for it.
 claim before QuotaFile.text_with(_, records) {
@@ -39,10 +45,12 @@ data Options {
   group: Bool,           // choose groups, and not users
   new: Bool,             // accept names that are in neither file
   template: cli.File?,   // apply the settings in this file, and open no editor
+  list: Bool,            // only print the chosen names
 }
   where all or not names.is_empty() or not tests.is_empty(), "expected a NAME, --all or --where",
     not all or names.is_empty(), "--all can't be used with names",
-    not new or not names.is_empty(), "--new needs a NAME"
+    not new or not names.is_empty(), "--new needs a NAME",
+    not list or template is none, "--list can't be used with --template"
 
 Options is cli.Cli {
   names as "NAME",
@@ -150,8 +158,15 @@ fn edit_by_hand(choice: Choice, folder: Path, edit draft: Draft) -> Outcome {
   }
 }
 
+fn list_names(choice: Choice, folder: Path) {
+  state = store.load_between_saves(folder)
+  names = choice.accounts(state, Clock.now()).map(account => "{account.name}\n")
+  io.write_stdout(names.join("")) catch io.Error { reason: :closed, .. } {}  // As after `| head`.
+}
+
 fn run(options: Options, choice: Choice, edit draft: Draft) {
   folder = options.dir?.path() else "."
+  if options.list { return list_names(choice, folder) }
   outcome = if options.template is some(file) {
     apply_template(choice, folder, file.path())
   } else {

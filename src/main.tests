@@ -794,7 +794,7 @@ fn move_out_of_box(name: Str) {
 test "a link out of the folder is refused, even from the folder above" with scenarios {
   with_tool(() => {
     with_template = set_up_box()
-    command = each(with_template, "-d box ann")
+    command = each(with_template, "-d box ann", "-d box --list --all")
     name = each("quotas", "usage")
     move_out_of_box(name)
     before = read_file("other/{name}")
@@ -925,7 +925,8 @@ test "options that don't go together are refused before any file is read" with s
   with_tool(() => {
     expect_wrong_command_line("--all ann", "--all can't be used with names")
     expect_wrong_command_line("{each("--all", "--where over")} --new", "--new needs a NAME")
-    expect_wrong_command_line(each("", "-t missing", "--except ann"), "expected a NAME")
+    expect_wrong_command_line("--all --list -t missing", "--list can't be used with --template")
+    expect_wrong_command_line(each("", "-t missing", "--list", "--except ann"), "expected a NAME")
   })
 }
 
@@ -985,5 +986,82 @@ test "a start without usage only refuses the edit if that account is chosen" wit
     expect_refusal("--where 'space soft = 5G' -t tight", [no_usage_message("user ann")])
     expect run_command("--where 'space used >= 0' -t tight").exit_code == 0
     expect read_file("quotas") is some(quotas) and quotas.starts_with(ann_in_grace)
+  })
+}
+
+const varied_quotas = """
+  user cy space 5120M 9G 7d - files 1000 2000 7d -
+  user ann space 5G 9G 7d 2020-01-03T09:00:00Z files 1000 2000 7d -
+  group staff space 5G 9G 7d - files 1000 2000 7d -
+  user bo space 10G 20G 7d - files 1000 2000 90000d 2020-01-03T09:00:00Z
+  user di space 5G 9G 7d - files 1000 2000 7d -
+  user ed space 5G 9G 7d - files 1000 2000 7d 2020-01-03T09:00:00Z
+
+  """
+
+const varied_usage = """
+  user flo 50G 10
+  user ann 6G 10
+  user bo 9G 1500
+  user cy 4608M 800
+  user ed 1G 1000
+  group staff 6G 10
+
+  """
+
+fn set_up_varied() {
+  write_file("quotas", varied_quotas)
+  write_file("usage", varied_usage)
+  write_file("lower", "space soft 3G\nspace hard 5G\nfiles soft 500\n")
+}
+
+test "--list prints the chosen names and nothing else" with scenarios {
+  with_tool(() => {
+    set_up_varied()
+    (arguments, stdout) = each(
+      ("--all", "cy\nann\nbo\ndi\ned\nflo\n"),
+      ("--where 'space used >= 90%' --where 'files used < 1500'", "cy\nann\n"),
+      ("--where expired ed bo ann", "ann\n"),
+      ("--all --where over --except bo", "ann\n"),
+      ("-g --where over", "staff\n"),
+      ("--new zed cy", "zed\ncy\n"),
+      ("--where 'files expired'", ""),
+    )
+
+    names = io.list_names(".")
+    expect run_command("--list {arguments}") == CommandResult { stdout }
+    expect io.list_names(".") == names and read_file("quotas") == varied_quotas
+  })
+}
+
+test "a list refuses a name that's in neither file" with scenarios {
+  with_tool(() => {
+    expect_refusal("--list ann edd", [
+      "user edd has no quota and no usage. If the name is right, add --new",
+    ])
+
+    expect_refusal("--list --all --except edd", [
+      "user edd has no quota and no usage, so --except can't leave it out",
+    ])
+  })
+}
+
+test "a list waits for a program that's writing the quota file" with scenarios {
+  with_tool(() => {
+    lock = io.lock("./")
+    write_file("quotas", "")
+    process = start_command("--list --where over")
+    scenarios.wait(5s)
+    write_file("quotas", sample_quotas)
+    _ = take lock
+    expect process.wait_for_exit(5m) == 0 and process.stdout() == "bo\n"
+  })
+}
+
+test "a list ends quietly if nobody reads it" with scenarios {
+  with_tool(() => {
+    process = start_command("--list --all", has_piped_output: true)
+    process.close_output()
+    expect process.wait_for_exit(5m) == 0 and process.stderr() == ""
   })
 }

@@ -64,6 +64,17 @@ pub fn load(folder: Path) -> State {
   state_of(folder, io.read_text(quotas_path(folder)))
 }
 
+// Waits for any save that's under way. The lock is released once the files are read, so that a slow
+// reader of the output holds nobody up.
+pub fn load_between_saves(folder: Path) -> State {
+  // Locking the folder itself creates nothing.
+  claim never uses files except [files.read, io.lock]
+  claim before io.lock(locked, _, _) { locked == lock_path(folder) }
+
+  _lock = io.lock(lock_path(folder), shared: true)
+  load(folder)
+}
+
 // A save follows a symbolic link, so one that leads to `backup` would overwrite it. A hard link
 // does no harm, since each name is given a new file.
 fn refuse_link_to(backup: Path, quotas: Path) {
