@@ -16,6 +16,9 @@ pub data Choice {
 pub data Unknown { accounts: List<Account> }
 pub data UnknownExcepted { accounts: List<Account> }
 
+// Whether it's made by --all or --where, and not just by names.
+pub fn Choice.is_by_rule(self) -> Bool { @names.is_empty() or not @conditions.is_empty() }
+
 fn Choice.accounts_named(self, names: [Name]) -> Set<Account> {
   Set.of(names.map(name => Account { kind: @kind, name }))
 }

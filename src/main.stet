@@ -85,17 +85,27 @@ data Plan { wanted: Wanted, chosen_count: Size }
 
 type Outcome = saved | unchanged | nobody_chosen
 
+// Refuses the plan, or prints what it will do.
+fn review(plan: Plan, choice: Choice, state: State, now: Moment) {
+  unmeasured = state.starts_without_usage(plan.wanted)
+  if not unmeasured.is_empty() { fail NoUsage { accounts: unmeasured } }
+  var report = summary.text(state, plan.wanted, now)
+  if choice.is_by_rule() and plan.chosen_count > 0 {
+    report += summary.total_line(state, plan.wanted, plan.chosen_count, now)
+  }
+
+  io.write_stdout(report) catch e { fail store.not_saved(e) }
+}
+
 // Shows a summary of the limits that `decide` chooses, and then saves them.
-fn commit<E>(folder: Path, decide: fn(State, Moment) -> Plan fails E) -> Outcome {
+fn commit<E>(choice: Choice, folder: Path, decide: fn(State, Moment) -> Plan fails E) -> Outcome {
   var is_anyone_chosen = false
   is_saved = store.update(folder, state => {
     now = Clock.now()  // This is only for the tests and the summary. The store times the change.
-    Plan { wanted, chosen_count } = decide(state, now)
-    is_anyone_chosen = chosen_count > 0
-    unmeasured = state.starts_without_usage(wanted)
-    if not unmeasured.is_empty() { fail NoUsage { accounts: unmeasured } }
-    io.write_stdout(summary.text(state, wanted, now)) catch e { fail store.not_saved(e) }
-    wanted
+    plan = decide(state, now)
+    is_anyone_chosen = plan.chosen_count > 0
+    review(plan, choice, state, now)
+    plan.wanted
   })
 
   if is_saved { :saved } else if is_anyone_chosen { :unchanged } else { :nobody_chosen }
@@ -111,7 +121,7 @@ fn apply_template(choice: Choice, folder: Path, path: Path) -> Outcome {
 
   {
     settings = template.parse(io.read_text(path))
-    commit(folder, (state, now) => {
+    commit(choice, folder, (state, now) => {
       chosen = choice.accounts(state, now)
       Plan { wanted: template.apply(settings, state, chosen), chosen_count: chosen.size }
     })
@@ -144,7 +154,7 @@ fn edit_by_hand(choice: Choice, folder: Path, edit draft: Draft) -> Outcome {
   chosen = choice.accounts(shown, Clock.now())
   if chosen.is_empty() { return :nobody_chosen }
   wanted = editor.ask(shown, chosen, edit draft)
-  commit(folder, (latest, _) => {
+  commit(choice, folder, (latest, _) => {
     conflicts = latest.conflicts(shown, wanted)
     if not conflicts.is_empty() { fail Conflict { accounts: conflicts } }
     Plan { wanted, chosen_count: chosen.size }

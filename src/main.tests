@@ -1065,3 +1065,59 @@ test "a list ends quietly if nobody reads it" with scenarios {
     expect process.wait_for_exit(5m) == 0 and process.stderr() == ""
   })
 }
+
+const move_5g = "--where 'space soft = 5G' --except ed -t lower"
+
+const move_5g_summary = """
+  user cy
+    space soft: 5G -> 3G
+    space hard: 9G -> 5G
+    space: 4.5G in use, so grace begins now, and lasts 7d
+    files soft: 1000 -> 500
+    files: 800 in use, so grace begins now, and lasts 7d
+  user ann
+    space soft: 5G -> 3G
+    space hard: 9G -> 5G
+    space: 6G in use, still over; grace began 2020-01-03T09:00:00Z, ran out 2020-01-10T09:00:00Z
+    warning: space: 6G in use, above the hard level, so no more can be added
+    files soft: 1000 -> 500
+  user di
+    space soft: 5G -> 3G
+    space hard: 9G -> 5G
+    files soft: 1000 -> 500
+    warning: no line in usage, so it counts as keeping nothing
+  Total: chosen 3, changed 3, grace begins 1, grace ran out 1, above hard 1
+
+  """
+
+test "everyone on 5G is moved to 3G, with a total before the save" with scenarios {
+  with_tool(() => {
+    set_up_varied()
+    expect_refusal("--all --except edd -t lower", [
+      "user edd has no quota and no usage, so --except can't leave it out",
+    ])
+
+    expect run_command(move_5g) == CommandResult { stdout: move_5g_summary + saved }
+    expect run_command(move_5g) == no_match
+    expect read_file("quotas.bak") == varied_quotas
+  })
+}
+
+test "an empty summary has a total too, unless names alone chose the accounts" with scenarios {
+  with_tool(() => {
+    write_file("same", "space grace 7d")
+    how = each("", "-t same")
+    total = "Total: chosen 2, changed 0, grace begins 0, grace ran out 0, above hard 0\n"
+    expect run_command("{how} {each("--all --except cy", "ann bo cy --where 'files soft = 1000'")}")
+      == CommandResult { stdout: "{total}No changes.\n" }
+    expect run_command("{how} ann bo cy --except cy") == CommandResult { stdout: "No changes.\n" }
+  })
+}
+
+test "with the editor, the total counts everyone who was opened" with scenarios {
+  with_tool(() => {
+    type_in_editor(["soft   5G => soft 3G"])
+    total = "Total: chosen 3, changed 1, grace begins 1, grace ran out 0, above hard 0\n"
+    expect run_command("--all").stdout.ends_with("lasts 7d\n{total}{saved}")
+  })
+}

@@ -1,6 +1,6 @@
 // Tells the administrator what new limits will do.
 import ./changes { State, Wanted }
-import ./quota { Amount, Limit, Quota }
+import ./quota { Amount, Limit, Quota, has_run_out }
 import ./units { Resource }
 
 fn setting_lines(resource: Resource, was: Limit, next: Limit) -> List<Text> {
@@ -61,4 +61,33 @@ pub fn text(state: State, wanted: Wanted, now: Moment) -> Text {
   }
 
   summary
+}
+
+// How many accounts have a limit that changes, and for which `is_counted(was, next, used)`.
+fn count_accounts(
+  state: State,
+  wanted: Wanted,
+  is_counted: fn(Quota, Limit, Amount) -> Bool,
+) -> Int {
+  wanted.count((account, limits) => {
+    (record, used) = (state.record(account), state.used(account))
+    Resource.all.any(resource => {
+      (was, next) = (record.of(resource), limits.of(resource))
+      next != was.limit and is_counted(was, next, used.of(resource))
+    })
+  })
+}
+
+// Counts the paragraphs of `text`, and those that say each thing that may hurt.
+pub fn total_line(state: State, wanted: Wanted, chosen_count: Size, now: Moment) -> Text {
+  changed = count_accounts(state, wanted, (_, _, _) => true)
+  begun =
+    count_accounts(state, wanted, (was, next, used) => was.grace_effect(next, used) is :begins)
+  ran_out = count_accounts(state, wanted, (was, next, used) => {
+    was.grace_effect(next, used) is :continues(start) and has_run_out(start, next.grace, now)
+  })
+
+  above_hard = count_accounts(state, wanted, (_, next, used) => next.hard.is_exceeded_by(used))
+  "Total: chosen {chosen_count}, changed {changed}, "
+    + "grace begins {begun}, grace ran out {ran_out}, above hard {above_hard}\n"
 }

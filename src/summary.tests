@@ -59,3 +59,26 @@ test "it says when grace is cleared" {
 
     """
 }
+
+fn total_for(settings: Str) -> Text {
+  state = sample_state()
+  wanted = template.apply(template.parse(settings), state, [user("ann"), user("bo"), user("cy")])
+  total_line(state, wanted, 3, sample_now)
+}
+
+test "the total counts accounts, and not limits" {
+  expect total_for("space soft 0\nspace hard 0\nfiles soft 0\nfiles hard 0")
+    == "Total: chosen 3, changed 3, grace begins 3, grace ran out 0, above hard 3\n"
+}
+
+test "the total goes by the new grace period, and only by limits that change" {
+  expect total_for("space grace 1d")
+    == "Total: chosen 3, changed 3, grace begins 0, grace ran out 1, above hard 0\n"
+  expect total_for("space grace 7d\nfiles soft 1000")
+    == "Total: chosen 3, changed 1, grace begins 0, grace ran out 0, above hard 0\n"
+}
+
+test "grace of no length is counted as beginning, as its paragraph says" {
+  expect total_for("files soft 10\nfiles grace 0s")
+    == "Total: chosen 3, changed 3, grace begins 1, grace ran out 0, above hard 0\n"
+}
