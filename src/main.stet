@@ -45,12 +45,14 @@ data Options {
   group: Bool,           // choose groups, and not users
   new: Bool,             // accept names that are in neither file
   template: cli.File?,   // apply the settings in this file, and open no editor
+  dry_run: Bool,         // show what would change, and save nothing
   list: Bool,            // only print the chosen names
 }
   where all or not names.is_empty() or not tests.is_empty(), "expected a NAME, --all or --where",
     not all or names.is_empty(), "--all can't be used with names",
     not new or not names.is_empty(), "--new needs a NAME",
-    not list or template is none, "--list can't be used with --template"
+    not list or (template is none and not dry_run),
+    "--list can't be used with --template or --dry-run"
 
 Options is cli.Cli {
   names as "NAME",
@@ -80,10 +82,13 @@ fn Options.choice(self) -> Choice {
 data Conflict { accounts: List<Account> }
 data NoUsage { accounts: List<Account> }
 
+// Whose limits to edit, and where.
+data Job { choice: Choice, folder: Path, is_dry_run: Bool }
+
 // The limits that are wanted, and how many accounts were chosen for the edit.
 data Plan { wanted: Wanted, chosen_count: Size }
 
-type Outcome = saved | unchanged | nobody_chosen
+type Outcome = saved | previewed | unchanged | nobody_chosen | listed
 
 // Refuses the plan, or prints what it will do.
 fn review(plan: Plan, choice: Choice, state: State, now: Moment) {
@@ -97,21 +102,22 @@ fn review(plan: Plan, choice: Choice, state: State, now: Moment) {
   io.write_stdout(report) catch e { fail store.not_saved(e) }
 }
 
-// Shows a summary of the limits that `decide` chooses, and then saves them.
-fn commit<E>(choice: Choice, folder: Path, decide: fn(State, Moment) -> Plan fails E) -> Outcome {
+// Shows a summary of the limits that `decide` chooses, and then saves them, unless it's a dry run.
+fn commit<E>(job: Job, decide: fn(State, Moment) -> Plan fails E) -> Outcome {
   var is_anyone_chosen = false
-  is_saved = store.update(folder, state => {
+  has_changes = store.update_or_rehearse(job.folder, job.is_dry_run, state => {
     now = Clock.now()  // This is only for the tests and the summary. The store times the change.
     plan = decide(state, now)
     is_anyone_chosen = plan.chosen_count > 0
-    review(plan, choice, state, now)
+    review(plan, job.choice, state, now)
     plan.wanted
   })
 
-  if is_saved { :saved } else if is_anyone_chosen { :unchanged } else { :nobody_chosen }
+  if not is_anyone_chosen { return :nobody_chosen }
+  if not has_changes { :unchanged } else if job.is_dry_run { :previewed } else { :saved }
 }
 
-fn apply_template(choice: Choice, folder: Path, path: Path) -> Outcome {
+fn apply_template(job: Job, path: Path) -> Outcome {
   // What's saved is the template's edit, made to the same records that it replaces.
   claim before State.changed_records(latest, saved, _) {
     last template.apply(_, edited, _) returned wanted
@@ -121,8 +127,8 @@ fn apply_template(choice: Choice, folder: Path, path: Path) -> Outcome {
 
   {
     settings = template.parse(io.read_text(path))
-    commit(choice, folder, (state, now) => {
-      chosen = choice.accounts(state, now)
+    commit(job, (state, now) => {
+      chosen = job.choice.accounts(state, now)
       Plan { wanted: template.apply(settings, state, chosen), chosen_count: chosen.size }
     })
   } catch Problems(problems) {
@@ -132,7 +138,7 @@ fn apply_template(choice: Choice, folder: Path, path: Path) -> Outcome {
 
 // No lock is held while the editor is open. So the files are read again afterward, and grace is
 // judged by the usage and the grace starts that they have then.
-fn edit_by_hand(choice: Choice, folder: Path, edit draft: Draft) -> Outcome {
+fn edit_by_hand(job: Job, edit draft: Draft) -> Outcome {
   // What's saved is what the editor gave. Any record that it replaces still has the limits that
   // were shown there, so nobody else's change is undone.
   claim before State.changed_records(latest, saved, _) {
@@ -150,11 +156,11 @@ fn edit_by_hand(choice: Choice, folder: Path, edit draft: Draft) -> Outcome {
       and conflict.accounts == found
   }
 
-  shown = store.load(folder)
-  chosen = choice.accounts(shown, Clock.now())
+  shown = store.load(job.folder)
+  chosen = job.choice.accounts(shown, Clock.now())
   if chosen.is_empty() { return :nobody_chosen }
   wanted = editor.ask(shown, chosen, edit draft)
-  commit(choice, folder, (latest, _) => {
+  commit(job, (latest, _) => {
     conflicts = latest.conflicts(shown, wanted)
     if not conflicts.is_empty() { fail Conflict { accounts: conflicts } }
     Plan { wanted, chosen_count: chosen.size }
@@ -174,20 +180,28 @@ fn list_names(choice: Choice, folder: Path) {
   io.write_stdout(names.join("")) catch io.Error { reason: :closed, .. } {}  // As after `| head`.
 }
 
-fn run(options: Options, choice: Choice, edit draft: Draft) {
+fn run(options: Options, choice: Choice, edit draft: Draft) -> Outcome {
   folder = options.dir?.path() else "."
-  if options.list { return list_names(choice, folder) }
-  outcome = if options.template is some(file) {
-    apply_template(choice, folder, file.path())
+  job = Job { choice, folder, is_dry_run: options.dry_run }
+  outcome: Outcome = if options.list {
+    list_names(choice, folder)
+    :listed
+  } else if options.template is some(file) {
+    apply_template(job, file.path())
   } else {
-    edit_by_hand(choice, folder, edit draft)
+    edit_by_hand(job, edit draft)
   }
 
-  Console.print(match outcome {
-    :saved => "Saved. The old quota file is in {store.backup_path(folder).display()}."
-    :unchanged => "No changes."
-    :nobody_chosen => "No accounts match."
-  })
+  match outcome {
+    :saved =>
+      Console.print("Saved. The old quota file is in {store.backup_path(folder).display()}.")
+    :previewed => Console.print("Dry run: nothing was saved.")
+    :unchanged => Console.print("No changes.")
+    :nobody_chosen => Console.print("No accounts match.")
+    :listed => {}
+  }
+
+  outcome
 }
 
 fn complain(message: Str) { Log.line("editquota: {system.unquoted_line(message)}") }
@@ -213,18 +227,21 @@ fn complain_of_editor(stopped: Stopped) {
   }
 }
 
-fn report_draft(draft: Draft) {
+// Returns false if the text is lost.
+fn report_draft(draft: Draft) -> Bool {
   kept = as_cleanup(() => draft.keep()) catch e {
-    return complain("your text couldn't be kept: {e.unquoted()}")
+    complain("your text couldn't be kept: {e.unquoted()}")
+    return false
   }
 
   if kept is some(path) { complain("your text is in {path}") }
+  true
 }
 
 // Returns the exit code.
 fn run_and_report(options: Options, choice: Choice) -> u8 {
   var draft = Draft.nothing
-  run(options, choice, edit draft) catch failure {
+  outcome = run(options, choice, edit draft) catch failure {
     match failure {
       io.Error(e) => complain(e.unquoted())
       Stopped(stopped) => complain_of_editor(stopped)
@@ -255,11 +272,11 @@ fn run_and_report(options: Options, choice: Choice) -> u8 {
       }
     }
 
-    report_draft(draft)
+    _ = report_draft(draft)
     return 1
   }
 
-  0
+  if outcome is :previewed and not report_draft(draft) { 1 } else { 0 }
 }
 
 fn main() -> u8 {

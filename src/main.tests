@@ -12,6 +12,7 @@ import server/scenarios {
 import ./helpers { sample_quotas, sample_usage }
 
 const saved = "Saved. The old quota file is in ./quotas.bak.\n"
+const dry = "Dry run: nothing was saved.\n"
 
 // Plays the editor, which takes a minute. When it's opened for the nth time, it copies the text to
 // seen/n, and follows the lines of keys/n, which are `OLD => NEW`, `quit with an error` or
@@ -906,7 +907,7 @@ test "an excepted name that's in neither file is refused before any editor" with
 test "if nobody is chosen, it says only that, and opens no editor" with scenarios {
   with_tool(() => {
     nobody = each("ann --except ann", "-g --all --except staff", "--where expired")
-    expect run_command("{nobody} {each("", "-t tight")}") == no_match
+    expect run_command("{nobody} {each("", "-t tight")} {each("", "--dry-run")}") == no_match
     expect read_file("seen/1") is none and read_file("quotas.bak") is none
 
     expect_refusal("{nobody} -t missing", ["missing: no such file or folder"])
@@ -925,7 +926,7 @@ test "options that don't go together are refused before any file is read" with s
   with_tool(() => {
     expect_wrong_command_line("--all ann", "--all can't be used with names")
     expect_wrong_command_line("{each("--all", "--where over")} --new", "--new needs a NAME")
-    expect_wrong_command_line("--all --list -t missing", "--list can't be used with --template")
+    expect_wrong_command_line("--all --list {each("-t missing", "--dry-run")}", "--list can't be")
     expect_wrong_command_line(each("", "-t missing", "--list", "--except ann"), "expected a NAME")
   })
 }
@@ -1097,6 +1098,7 @@ test "everyone on 5G is moved to 3G, with a total before the save" with scenario
       "user edd has no quota and no usage, so --except can't leave it out",
     ])
 
+    expect run_command("{move_5g} --dry-run") == CommandResult { stdout: move_5g_summary + dry }
     expect run_command(move_5g) == CommandResult { stdout: move_5g_summary + saved }
     expect run_command(move_5g) == no_match
     expect read_file("quotas.bak") == varied_quotas
@@ -1106,7 +1108,7 @@ test "everyone on 5G is moved to 3G, with a total before the save" with scenario
 test "an empty summary has a total too, unless names alone chose the accounts" with scenarios {
   with_tool(() => {
     write_file("same", "space grace 7d")
-    how = each("", "-t same")
+    how = "{each("", "-t same")} {each("", "--dry-run")}"
     total = "Total: chosen 2, changed 0, grace begins 0, grace ran out 0, above hard 0\n"
     expect run_command("{how} {each("--all --except cy", "ann bo cy --where 'files soft = 1000'")}")
       == CommandResult { stdout: "{total}No changes.\n" }
@@ -1119,5 +1121,109 @@ test "with the editor, the total counts everyone who was opened" with scenarios 
     type_in_editor(["soft   5G => soft 3G"])
     total = "Total: chosen 3, changed 1, grace begins 1, grace ran out 0, above hard 0\n"
     expect run_command("--all").stdout.ends_with("lasts 7d\n{total}{saved}")
+  })
+}
+
+table Trouble   | exit_code: Int {
+  no_trouble    | 0
+  no_change     | 0
+  unknown_name  | 1
+  misfit        | 1
+  no_usage      | 1
+  bad_usage     | 1
+  no_folder     | 1
+  link_out      | 1
+  linked_backup | 1
+}
+
+// Returns a command that meets the trouble in box/.
+fn set_up_trouble(trouble: Trouble) -> Text {
+  command = set_up_box()
+  write_file("box/quotas.bak", sample_quotas + "# older\n")
+  write_file("box/quotas.bak.new", "left by a crash")
+  match trouble {
+    :no_trouble => {}
+    :no_change => write_file("lower", "space soft 5G")
+    :unknown_name => return "{command} di"
+    :misfit => return "{command} bo"
+    :no_usage => {
+      write_file("box/quotas", ann_in_grace)
+      write_file("box/usage", "")
+    }
+    :bad_usage => write_file("box/usage", "user ann")
+    :no_folder => return "-d nowhere -t lower ann"
+    :link_out => move_out_of_box("quotas")
+    :linked_backup => {
+      io.remove("box/quotas")
+      file_details.make_symlink("quotas.bak", "box/quotas")
+    }
+  }
+
+  command
+}
+
+test "a dry run changes nothing, and says and refuses what the real run does" with scenarios {
+  with_tool(() => {
+    trouble = each(Trouble.all)
+    command = set_up_trouble(trouble)
+    before = box_files()
+    preview = run_command("{command} --dry-run")
+    expect box_files() == before
+
+    real = run_command(command)
+    expect real.exit_code == trouble.exit_code
+    stdout = real.stdout.replace("Saved. The old quota file is in box/quotas.bak.\n", dry)
+    expect preview == CommandResult { ..real, stdout }
+  })
+}
+
+test "a dry run and a list only need permission to read" with scenarios {
+  with_tool(() => {
+    command = set_up_box()
+    for name in ["quotas", "usage"] { file_details.chmod("box/{name}", 0o444) }
+    file_details.chmod("box", 0o555)
+    scenarios.main_host().edit_disk(disk => { disk.syncs_before_failure = 0 })
+    expect run_command("{command} --dry-run") == CommandResult { stdout: ann_summary + dry }
+    expect run_command("-d box -t lower --dry-run ann --except ann") == no_match
+    expect run_command("-d box --list --where over") == CommandResult { stdout: "bo\n" }
+
+    // The modes do stop a real run.
+    scenarios.main_host().edit_disk(disk => { disk.syncs_before_failure = none })
+    expect run_command(command).stderr.contains("access is denied")
+  })
+}
+
+test "a dry run with the editor keeps the text" with scenarios {
+  with_tool(() => {
+    type_in_editor(["soft   5G => soft 4.5G"])
+    outcome = run_command("--dry-run ann bo")
+    expect outcome.exit_code == 0 and outcome.stdout == ann_summary + dry
+    expect outcome.stderr.lines().size == 1 and kept_text(outcome.stderr).contains("soft 4.5G")
+    expect read_file("quotas") == sample_quotas and read_file("quotas.bak") is none
+  })
+}
+
+test "a dry run with the editor goes by the files once that has closed" with scenarios {
+  with_tool(() => {
+    type_in_editor(["soft   5G => soft 3G"])
+    process = start_command("--dry-run ann")
+    scenarios.wait(30s)
+    expect run_command("-t tight ann").exit_code == 0
+    expect process.wait_for_exit(5m) == 1 and process.stdout() == ""
+    expect process.stderr().starts_with("editquota: somebody else changed the limits of user ann")
+    expect kept_text(process.stderr()).contains("soft 3G")
+  })
+}
+
+test "a dry run fails if it can't keep the text" with scenarios {
+  with_tool(() => {
+    type_in_editor(["soft   5G => soft 4.5G"])
+    lock = io.lock("./")
+    process = start_command("--dry-run ann")
+    scenarios.wait(2m)
+    scenarios.set_disk_fault(:full)
+    _ = take lock
+    expect process.wait_for_exit(5m) == 1 and process.stdout() == ann_summary + dry
+    expect process.stderr().contains("editquota: your text couldn't be kept: /tmp/")
   })
 }

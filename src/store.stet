@@ -71,7 +71,7 @@ pub fn load_between_saves(folder: Path) -> State {
   claim never uses files except [files.read, io.lock]
   claim before io.lock(locked, _, _) { locked == lock_path(folder) }
 
-  _lock = io.lock(lock_path(folder), shared: true)
+  _lock = io.lock(lock_path(folder), shared: true) catch e { fail not_saved(e) }
   load(folder)
 }
 
@@ -81,6 +81,12 @@ fn refuse_link_to(backup: Path, quotas: Path) {
   is_link = file_details.metadata(quotas, follow: false)?.kind == :link
   if is_link and io.is_same_file(quotas, backup) {
     fail LinkedToBackup { quotas: quotas.display(), backup: backup.display() }
+  }
+}
+
+fn refuse_links_to_backup(folder: Path) {
+  for path in [backup_path(folder), draft_path(folder), spare_path(folder)] {
+    refuse_link_to(path, quotas_path(folder))
   }
 }
 
@@ -169,10 +175,7 @@ fn save(folder: Path, old_text: Str, state: State, wanted: Wanted) {
   // Once the quota file has been replaced, its backup stays.
   claim before restore_backup(_, _) { not Snapshot.replace_if_unchanged returned _ }
 
-  for path in [backup_path(folder), draft_path(folder), spare_path(folder)] {
-    refuse_link_to(path, quotas_path(folder))
-  }
-
+  refuse_links_to_backup(folder)
   older = file_details.metadata(backup_path(folder), follow: false)
   {
     if older is not none { keep_spare(folder) }
@@ -272,4 +275,21 @@ pub fn update<E>(folder: Path, decide: fn(State) -> Wanted fails E) -> Bool {
 
   save(folder, old_text, state, wanted) catch io.Error(e) { fail not_saved(e) }
   true
+}
+
+// Does all that `update` does up to the save. Returns whether there would be anything to save.
+fn rehearse<E>(folder: Path, decide: fn(State) -> Wanted fails E) -> Bool {
+  state = load_between_saves(folder)
+  if not state.is_changed_by(decide(state)) { return false }
+  refuse_links_to_backup(folder) catch io.Error(e) { fail not_saved(e) }
+  true
+}
+
+// Returns whether the limits that `decide` chooses differ from those on record.
+pub fn update_or_rehearse<E>(
+  folder: Path,
+  is_dry_run: Bool,
+  decide: fn(State) -> Wanted fails E,
+) -> Bool {
+  if is_dry_run { rehearse(folder, decide) } else { update(folder, decide) }
 }

@@ -186,3 +186,12 @@ test "a mistake in either file is reported with the file's name" {
   _ = load("box") catch BadFile(bad) { reported.push(bad) }
   expect reported is [bad] and bad.path.ends_with(name) and bad.problems[0].line_number == 2
 }
+
+test "a dry run holds no lock while the change is decided" {
+  expect rehearse("box", state => {
+    expect io.lock("box/", 0s) succeeds
+    lowered_for_ann(state)
+  })
+
+  expect quotas() == sample_quotas and io.list_names("box") == ["quotas", "usage"]
+}
