@@ -81,6 +81,7 @@ fn Options.choice(self) -> Choice {
 
 data Conflict { accounts: List<Account> }
 data NoUsage { accounts: List<Account> }
+data DraftInFolder {}
 
 // Whose limits to edit, and where.
 data Job { choice: Choice, folder: Path, is_dry_run: Bool }
@@ -159,6 +160,9 @@ fn edit_by_hand(job: Job, edit draft: Draft) -> Outcome {
   shown = store.load(job.folder)
   chosen = job.choice.accounts(shown, Clock.now())
   if chosen.is_empty() { return :nobody_chosen }
+
+  // A dry run has to keep the text, and mustn't add a file to the folder.
+  if job.is_dry_run and io.is_same_file(io.temp_folder(), job.folder) { fail DraftInFolder {} }
   wanted = editor.ask(shown, chosen, edit draft)
   commit(job, (latest, _) => {
     conflicts = latest.conflicts(shown, wanted)
@@ -263,6 +267,9 @@ fn run_and_report(options: Options, choice: Choice) -> u8 {
       }
       UnknownExcepted(unknown) => for account in unknown.accounts {
         complain("{account} has no quota and no usage, so --except can't leave it out")
+      }
+      DraftInFolder(_) => {
+        complain("a dry run can't keep your text in the quota folder. Set TMPDIR to another one")
       }
       Conflict(conflict) => for account in conflict.accounts {
         complain("somebody else changed the limits of {account} meanwhile, so nothing was changed")

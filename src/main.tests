@@ -1227,3 +1227,16 @@ test "a dry run fails if it can't keep the text" with scenarios {
     expect process.stderr().contains("editquota: your text couldn't be kept: /tmp/")
   })
 }
+
+test "a dry run doesn't put the editor's text in the quota folder" with scenarios {
+  with_tool(() => {
+    for name in ["quotas", "usage"] { io.copy_file("./{name}", "/tmp/{name}") }
+    expect_refusal("-d /tmp --dry-run ann", [
+      "a dry run can't keep your text in the quota folder. Set TMPDIR to another one",
+    ])
+
+    expect io.list_names("/tmp") == ["quotas", "usage"] and read_file("seen/1") is none
+    expect run_command("-d /tmp --dry-run -t tight ann").exit_code == 0
+    expect run_command("-d /tmp ann") == CommandResult { stdout: "No changes.\n" }
+  })
+}
