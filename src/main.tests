@@ -1240,3 +1240,121 @@ test "a dry run doesn't put the editor's text in the quota folder" with scenario
     expect run_command("-d /tmp ann") == CommandResult { stdout: "No changes.\n" }
   })
 }
+
+// One resource of one user, in a world whose users are u0, u1 and so on. A `soft` of none is
+// unlimited. Grace lasts `days`, and a start on record is that many days and an hour ago.
+data Holding { soft: Small?, days: Small, started_days_ago: Small?, used: Small }
+data Person { holdings: [Holding; 2], has_record: Bool, has_usage: Bool, is_excepted: Bool }
+type People = List<Person> where it.size <= 6
+
+table Relation | symbol: Str | signs: [Bool; 3] {  // Whether it holds for below, equal and above.
+  equal        | "="         | [false, true, false]
+  unequal      | "!="        | [true, false, true]
+  below        | "<"         | [true, false, false]
+  at_most      | "<="        | [true, true, false]
+  above        | ">"         | [false, false, true]
+  at_least     | ">="        | [false, true, true]
+}
+
+type Subject = soft | grace | used | quarters_used | over | expired
+data Rule { is_about_files: Bool, subject: Subject, relation: Relation, value: Small }
+type Rules = List<Rule> where it.size <= 2
+
+fn Rule.argument(self) -> Text {
+  words = match @subject {
+    :soft | :used => "{@subject.name} {@relation.symbol} {@value}"
+    :grace => "grace {@relation.symbol} {@value * 24}h"
+    :quarters_used => "used {@relation.symbol} {@value * 25}%"
+    :over | :expired => "{@subject.name}"
+  }
+
+  "--where '{if @is_about_files { "files" } else { "space" }} {words}'"
+}
+
+fn Person.passes(self, rule: Rule) -> Bool {
+  var held = @holdings[if rule.is_about_files { 1 } else { 0 }]
+  if not @has_record { held.soft = none }
+  if not @has_usage and rule.subject is not :soft | :grace { return false }
+  difference = match rule.subject {
+    :soft => (held.soft else 99) - rule.value
+    :grace => (if @has_record { held.days } else { 7 }) - rule.value
+    :used => held.used - rule.value
+    :quarters_used => held.used * 4 - rule.value * (held.soft else return false)
+    :over => return held.used > (held.soft else 99)
+    :expired =>
+      return held.used > (held.soft else 99) and (held.started_days_ago else -1) >= held.days
+  }
+
+  rule.relation.signs[difference.sign() + 1]
+}
+
+fn Holding.text(self) -> Text {
+  start = @started_days_ago.map(days => time.format(Clock.now() - 24h * days - 1h)) else "-"
+  "{@soft.map(soft => "{soft}") else "unlimited"} unlimited {@days}d {start}"
+}
+
+// Writes the files, and returns the options that choose by these rules and the names that they
+// choose.
+fn set_up_people(people: People, rules: Rules) -> (Text, List<Text>) {
+  var quotas = "", usage = "", options = "--all {rules.map(rule => rule.argument()).join(" ")}"
+  var recorded = List<Text>(), unrecorded = List<Text>()
+  for index, person in people {
+    if not person.has_record and not person.has_usage { continue }
+    (name, space, files) = ("u{index}", person.holdings[0], person.holdings[1])
+    if person.has_record {
+      quotas.add("user {name} space {space.text()} files {files.text()}\n")
+    }
+
+    if person.has_usage { usage.add("user {name} {space.used} {files.used}\n") }
+    if person.is_excepted {
+      options.add(" --except {name}")
+    } else if rules.all(rule => person.passes(rule)) {
+      if person.has_record { recorded.push(name) } else { unrecorded.push(name) }
+    }
+  }
+
+  write_file("quotas", quotas)
+  write_file("usage", usage)
+  (options, recorded + unrecorded)
+}
+
+// The total that goes with a summary, from what its paragraphs say.
+fn total_of(chosen_count: Int, stdout: Str) -> Text {
+  paragraphs = stdout.cut_text("Total: ").0.split_text("user ").list()[1..]
+  counts = ["", "grace begins now", ", ran out ", "above the hard level"].map(
+    words => paragraphs.count(paragraph => paragraph.contains(words))
+  )
+  "Total: chosen {chosen_count}, changed {counts[0]}, grace begins {counts[1]}, "
+    + "grace ran out {counts[2]}, above hard {counts[3]}\n"
+}
+
+test "a list, a dry run and the real run all agree with a model of the rules" (
+  people: People,
+  rules: Rules,
+) with scenarios {
+  with_tool(() => {
+    (options, chosen) = set_up_people(people, rules)
+    write_file("t", "space soft 1\nspace hard 2\nfiles soft 2\nfiles hard 3\nfiles grace 2d")
+    expect run_command("{options} --list")
+      == CommandResult { stdout: chosen.map(name => "{name}\n").join("") }
+
+    names = List.filled_by(people.size, index => "u{index}")
+    old_lines = names.map(name => line_of("user {name}"))
+    preview = run_command("{options} -t t --dry-run")
+    real = run_command("{options} -t t")
+    expect preview == CommandResult { ..real, stdout: real.stdout.replace(saved, dry) }
+    if chosen.is_empty() {
+      expect real == no_match
+    } else if real.exit_code == 0 {
+      expect real.stdout.contains(total_of(chosen.size, real.stdout))
+    } else {
+      expect chosen.any(name => real.stderr.contains(no_usage_message("user {name}")))
+    }
+
+    for index, name in names {
+      is_changed = line_of("user {name}") != old_lines[index]
+      expect is_changed == (real.exit_code == 0 and chosen.has(name))
+      expect is_changed == preview.stdout.contains("user {name}\n")
+    }
+  })
+}
