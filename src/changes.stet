@@ -21,8 +21,14 @@ pub fn State.knows(self, account: Account) -> Bool {
 
 // Everyone in either file, in the order of the quota file and then of the usage.
 pub fn State.accounts_of(self, kind: Kind) -> List<Account> {
-  unrecorded = @usage.keys().filter(account => not @file.records.has(account))
-  (@file.records.keys() + unrecorded).filter(account => account.kind == kind)
+  claim every account: Account {
+    result.has(account) == (account.kind == kind and @knows(account))
+  }
+
+  recorded = @file.records.keys().filter(account => account.kind == kind)
+  unrecorded =
+    @usage.keys().filter(account => account.kind == kind and not @file.records.has(account))
+  recorded + unrecorded
 }
 
 // An account with no record has no limits.

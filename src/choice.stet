@@ -20,6 +20,10 @@ pub data UnknownExcepted { accounts: List<Account> }
 pub fn Choice.is_by_rule(self) -> Bool { @names.is_empty() or not @conditions.is_empty() }
 
 fn Choice.accounts_named(self, names: [Name]) -> Set<Account> {
+  claim every account: Account {
+    result.has(account) == (account.kind == @kind and names.has(account.name))
+  }
+
   Set.of(names.map(name => Account { kind: @kind, name }))
 }
 
@@ -27,8 +31,27 @@ fn Choice.candidates(self, state: State) -> List<Account> {
   if @names.is_empty() { state.accounts_of(@kind) } else { @accounts_named(@names).keys() }
 }
 
+// Whether the account is named, or in either file if nobody is, isn't excepted, and passes every
+// test.
+pub spec fn Choice.includes(self, state: State, account: Account, now: Moment) -> Bool {
+  is_listed = state.file.records.has(account) or state.usage.has(account)
+  account.kind == @kind
+    and (if @names.size == 0 { is_listed } else { @names.has(account.name) })
+    and not @excepted.has(account.name)
+    and every condition in @conditions { condition.holds(state, account, now) }
+}
+
 // The chosen accounts, each once.
 pub fn Choice.accounts(self, state: State, now: Moment) -> List<Account> {
+  claim if succeeds {
+    every account: Account { result.has(account) == @includes(state, account, now) }
+  }
+
+  // A typo never includes the person who was meant to be spared.
+  claim if succeeds {
+    every name in @excepted { state.knows(Account { kind: @kind, name }) }
+  }
+
   spared = @accounts_named(@excepted)
   mistyped = spared.keys().filter(account => not state.knows(account))
   if not mistyped.is_empty() { fail UnknownExcepted { accounts: mistyped } }

@@ -100,7 +100,62 @@ fn Check.is_met_by(self, quota: Quota, used: Amount?, now: Moment) -> Bool {
   }
 }
 
+// The claims have their own words for all of this, so that one slip can't change both.
+spec fn Operator.accepts(self, is_below: Bool, is_above: Bool) -> Bool {
+  if is_below {
+    self is :below | :at_most | :not_equal
+  } else if is_above {
+    self is :above | :at_least | :not_equal
+  } else {
+    self is :equal | :at_most | :at_least
+  }
+}
+
+spec fn is_lower(left: Level, right: Level) -> Bool {
+  left is :at(low) and (right is :unlimited or (right is :at(high) and low < high))
+}
+
+spec fn Operator.relates(self, left: Level, right: Level) -> Bool {
+  @accepts(is_lower(left, right), is_lower(right, left))
+}
+
+spec fn Check.holds(self, quota: Quota, used: Amount?, now: Moment) -> Bool {
+  limit = quota.limit
+  match self {
+    :soft(operator, level) => operator.relates(limit.soft, level)
+    :hard(operator, level) => operator.relates(limit.hard, level)
+    :grace(operator, period) => operator.accepts(limit.grace < period, limit.grace > period)
+    :used(operator, level) => used is some(amount) and operator.relates(:at(amount), level)
+    :percent_used(operator, percent) => used is some(amount)
+      and limit.soft is :at(soft)
+      and operator.accepts(amount * 100 < soft * percent, amount * 100 > soft * percent)
+    :over => used is some(amount) and is_lower(limit.soft, :at(amount))
+    :expired => used is some(amount)
+      and is_lower(limit.soft, :at(amount))
+      and quota.grace_start is some(start)
+      and start.micros() + limit.grace.micros() <= now.micros()
+  }
+}
+
+// What it means for an account to pass the test.
+pub spec fn Condition.holds(self, state: State, account: Account, now: Moment) -> Bool {
+  (record, used) = (state.record(account), state.usage.get(account))
+  match @resource {
+    some(:space) => @check.holds(record.space, used?.space, now)
+    some(:files) => @check.holds(record.files, used?.files, now)
+    none =>
+      @check.holds(record.space, used?.space, now) or @check.holds(record.files, used?.files, now)
+  }
+}
+
 pub fn Condition.is_met_by(self, state: State, account: Account, now: Moment) -> Bool {
+  claim result == @holds(state, account, now)
+
+  // Nobody is picked out for what they keep unless that was measured.
+  claim if result and not state.usage.has(account) {
+    @check is :soft(_, _) | :hard(_, _) | :grace(_, _)
+  }
+
   (record, used) = (state.record(account), state.usage.get(account))
   (@resource != :files and @check.is_met_by(record.space, used?.space, now))
     or (@resource != :space and @check.is_met_by(record.files, used?.files, now))

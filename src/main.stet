@@ -35,6 +35,13 @@ claim before QuotaFile.text_with(_, records) {
     }
 }
 
+// What's saved is the edit that the summary was made from, which is all that a dry run shows.
+claim before State.changed_records(state, saved, _) {
+  last summary.text(shown, previewed, _) returned _
+    and identical(state, shown)
+    and identical(saved, previewed)
+}
+
 // Edits the disk quotas of users or groups, in the editor that VISUAL or EDITOR names.
 data Options {
   names: List<Name>,
@@ -126,6 +133,13 @@ fn apply_template(job: Job, path: Path) -> Outcome {
       and identical(latest, edited)
   }
 
+  // It's made to exactly those who are chosen by the files that it's saved over.
+  claim before State.changed_records(latest, saved, _) {
+    last Choice.accounts(_, _, now) returned _ and every account: Account {
+      saved.has(account) == job.choice.includes(latest, account, now)
+    }
+  }
+
   {
     settings = template.parse(io.read_text(path))
     commit(job, (state, now) => {
@@ -185,6 +199,15 @@ fn list_names(choice: Choice, folder: Path) {
 }
 
 fn run(options: Options, choice: Choice, edit draft: Draft) -> Outcome {
+  // Only `store.update` writes the quota file or its backup, and neither of these reaches it.
+  claim if options.dry_run or options.list { store.update never called }
+  claim if options.list { editor.run_editor never called }
+
+  // Whatever else it does, the command never changes an account that was excepted.
+  claim before State.changed_records(_, saved, _) {
+    every account, _ in saved { not choice.excepted.has(account.name) }
+  }
+
   folder = options.dir?.path() else "."
   job = Job { choice, folder, is_dry_run: options.dry_run }
   outcome: Outcome = if options.list {
