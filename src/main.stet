@@ -46,8 +46,8 @@ claim before State.changed_records(state, saved, _) {
 data Options {
   names: List<Name>,
   all: Bool,             // choose everyone in either file
-  tests: List<Text>,     // keep those who pass, as in "space soft = 5G" or "over" (may be repeated)
-  excepted: List<Name>,  // leave this one out (may be repeated)
+  tests: List<Text>,     // keep those who pass, as in "space soft = 5G" or "over"
+  excepted: List<Name>,  // leave this one out
   dir: cli.File?,        // the folder with the files "quotas" and "usage" (default: this one)
   group: Bool,           // choose groups, and not users
   new: Bool,             // accept names that are in neither file
