@@ -1,8 +1,8 @@
 # Notes
 
 ## Open questions
-- **Should a mistyped name be refused even if it fails a `--where` test?** Only chosen accounts count toward a refusal, so today `--where over ann anne` just leaves `anne` out, although she's in neither file. She's refused if she passes. Refusing her either way would catch more typos.
-- **What should a dry run with the editor do if the quota folder is also the temporary folder?** It has to keep the text, and mustn't change the folder. Today it's refused before the editor opens, and asks for another `TMPDIR`. A temporary folder that's somewhere below the quota folder is used as usual.
+- **Should an undo bring back a grace start that the edit cleared?** Say that bo was over 5G with his grace run out, and a wrong template gave him 10G. "As though my edit had never been made" would give him his old start. But the undo lowers his soft level, and rule 2 says that grace then begins now, and never earlier. The rule wins, so he gets a whole new grace period, and the summary says so. Likewise by rule 3, someone whose grace began with the wrong edit keeps that start if they're still over after the undo.
+- **Should an undo be refused if somebody else saves while it waits for the lock?** The backup is read after the wait, as the ticket asks, so today it acts as if it had been started after that save, and reverses that one for the chosen accounts. That takes "meanwhile" in rule 6 to begin when the files are read, as it does for a template.
 
 ## Rules that must always hold
 1. No limit has its hard level below its soft level.
@@ -13,9 +13,11 @@
 6. An edit is saved whole or not at all, and never undoes what somebody else saved meanwhile.
 7. My grace start is never cleared or replaced unless `usage` has a line for me.
 8. A save that can't write the new file leaves the quota file and its backup as they were.
-9. A template never changes an account that's excepted, or one that fails a test on the files as they are at the save.
+9. A template or an undo never changes an account that's excepted, or one that fails a test on the files as they are at the save.
 10. A dry run or a list changes nothing in the folder, the backup included.
 11. On the same files at the same time, a dry run shows exactly the changes that the real run makes.
+12. After an undo, each chosen account has the soft levels, hard levels and grace periods that the backup had for it.
+13. An undo never changes an account that I didn't choose.
 
 ## Other rules
 - Being exactly at a level isn't being over it. A level of 0 allows nothing.
@@ -47,13 +49,20 @@
 - Both files have to exist, and be UTF-8. A byte-order mark at the start of a line is skipped, and stays in `quotas`. A bad or repeated line in either stops the command, with its line number.
 - `quotas` and `usage` may be symbolic links, but only to files inside their folder, which may itself be reached by a link. One that leads outside is refused, even if nothing is there, before any editor opens and again at the save. A link that only gets back inside by way of an outside link may be refused too, unless that link is to the folder or one above it. If the outside file has the name of one inside, the runtime may print a line of its own before the refusal.
 - A save is refused if `quotas` is a link to the same file as the backup, or as a working file.
+- Without `--new`, a name that's in neither file is refused, even if it would fail a test, and also with `--list`.
 - `--except` names a user, or a group with `--group`. One that's in neither file is refused, even with `--new` or `--list`. One that wouldn't have been chosen anyway is accepted.
-- Tests look at the limits before the edit. A template chooses from the files and the time at the save, after any wait for the lock. The editor chooses when it opens, and a change is saved even to someone who has since stopped passing.
-- Whatever refuses an edit refuses all of it, but only chosen accounts count. A bad line in either file or in the template is refused even if nobody is chosen.
+- Tests look at the limits before the edit. A template or an undo chooses from the files and the time at the save, after any wait for the lock. The editor chooses when it opens, and a change is saved even to someone who has since stopped passing.
+- Whatever refuses an edit refuses all of it, but only chosen accounts count, apart from names that are in neither file. A bad line in either file or in the template is refused even if nobody is chosen.
 - In a test, `used` may be compared with `unlimited`, but `grace` may not. A percentage may be above 100, and any percentage of a soft level of 0 is 0. A `#` doesn't begin a comment.
 - Grace has run out from the very moment that it ends. `expired` needs the excess and the grace to be of the same resource.
 - With the editor, the total's "chosen" counts the accounts that were opened, even if their blocks were deleted.
 - A dry run and a list wait for a save that's under way, and hold nobody up once they've read the files.
 - A dry run gives every refusal, including that of a link to the backup. It doesn't foresee a write that would fail, as on a full disk, without permission, or with a folder in the backup's place.
 - A dry run keeps the editor's text unless it says `No changes.`, and exits with 1 if it can't.
+- A dry run with the editor is refused before that opens if the quota folder is also the temporary folder, and asks for another `TMPDIR`. A temporary folder that's somewhere below the quota folder is used as usual.
 - A list ends quietly if its reader stops early, as `head` does.
+- An undo takes only limits from the backup. Grace starts are begun, kept or cleared as in any edit, and comments and spelling aren't brought back.
+- An undo goes back to the backup whoever has changed `quotas` since, so it also reverses a change of limits that was made there by hand.
+- "Either file" never includes the backup. An account that's only there isn't chosen by `--all`, and naming it takes `--new`.
+- For an undo, the backup is held to the same rules as `quotas`, for its lines, its encoding and where it may link to. An empty one is sound, and makes everyone who's chosen unlimited. A dry run reads it together with the other two files.
+- If an undo crashes between its backup and its save, the backup is a copy of `quotas`, so trying again says `No changes.` The older backup is then in `quotas.bak.undo` until the next save.
