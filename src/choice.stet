@@ -56,12 +56,11 @@ pub fn Choice.accounts(self, state: State, now: Moment) -> List<Account> {
   mistyped = spared.keys().filter(account => not state.knows(account))
   if not mistyped.is_empty() { fail UnknownExcepted { accounts: mistyped } }
 
-  chosen = @candidates(state).filter(account => {
+  unknown = @accounts_named(@names).keys().filter(account => not state.knows(account))
+  if not @accepts_new and not unknown.is_empty() { fail Unknown { accounts: unknown } }
+
+  @candidates(state).filter(account => {
     not spared.has(account)
       and @conditions.all(condition => condition.is_met_by(state, account, now))
   })
-
-  unknown = chosen.filter(account => not state.knows(account))
-  if not @accepts_new and not unknown.is_empty() { fail Unknown { accounts: unknown } }
-  chosen
 }

@@ -38,9 +38,9 @@ test "every test has to pass, and tests narrow the names in their order" {
   expect names_of(Choice { ..passing(["space used > 0"]), names: ["cy", "ed", "bo"] }) == "cy bo"
 }
 
-test "a name that's in neither file is only refused if it's chosen" {
-  expect names_of(Choice { ..passing(["over"]), names: ["di", "bo"] }) == "bo"
-  choice = Choice { ..passing(["space soft = unlimited"]), names: ["di", "bo"] }
+test "a name that's in neither file is refused, whether or not it would pass the tests" {
+  (condition, chosen) = each(("over", "bo"), ("space soft = unlimited", "di"))
+  choice = Choice { ..passing([condition]), names: ["di", "bo", "di"] }
   expect names_of(choice) fails Unknown { accounts: [user("di")] }
-  expect names_of(Choice { ..choice, accepts_new: true }) == "di"
+  expect names_of(Choice { ..choice, accepts_new: true }) == chosen
 }

@@ -1047,6 +1047,16 @@ test "a list refuses a name that's in neither file" with scenarios {
   })
 }
 
+test "a name that's in neither file is refused even if it would fail a test" with scenarios {
+  with_tool(() => {
+    expect_refusal("{each("", "-t tight", "--list")} -g --where over staff labb", [
+      "group labb has no quota and no usage. If the name is right, add --new",
+    ])
+
+    expect read_file("seen/1") is none
+  })
+}
+
 test "a list waits for a program that's writing the quota file" with scenarios {
   with_tool(() => {
     lock = io.lock("./")
