@@ -42,37 +42,47 @@ fn bad_file(path: Path, problem: Problem) -> BadFile {
   BadFile { path: path.display(), problems: [problem] }
 }
 
-fn state_of(folder: Path, quotas_text: Str) -> State {
+// Otherwise whoever can plant a link in the folder would choose which file is read or replaced.
+fn refuse_outside_link(path: Path, folder: Path) {
+  if links.leads_outside(path, folder) { fail LinkedOutside { path: path.display() } }
+}
+
+fn refuse_outside_links(folder: Path) {
+  for path in [quotas_path(folder), usage_path(folder)] { refuse_outside_link(path, folder) }
+}
+
+fn read_backup(folder: Path) -> QuotaFile {
+  path = backup_path(folder)
+  refuse_outside_link(path, folder)
+  text = io.read_text(path)
+  QuotaFile.parse(text) catch problem { fail bad_file(path, problem) }
+}
+
+fn state_of(folder: Path, quotas_text: Str, needs_backup: Bool) -> State {
   usage_text = io.read_text(usage_path(folder))
   State {
     file: QuotaFile.parse(quotas_text) catch problem {
       fail bad_file(quotas_path(folder), problem)
     },
     usage: usage.parse(usage_text) catch problem { fail bad_file(usage_path(folder), problem) },
+    backup: if needs_backup { read_backup(folder) } else { none },
   }
 }
 
-// Otherwise whoever can plant a link in the folder would choose which file is read or replaced.
-fn refuse_outside_links(folder: Path) {
-  for path in [quotas_path(folder), usage_path(folder)] {
-    if links.leads_outside(path, folder) { fail LinkedOutside { path: path.display() } }
-  }
-}
-
-pub fn load(folder: Path) -> State {
+pub fn load(folder: Path, needs_backup: Bool = false) -> State {
   refuse_outside_links(folder)
-  state_of(folder, io.read_text(quotas_path(folder)))
+  state_of(folder, io.read_text(quotas_path(folder)), needs_backup)
 }
 
 // Waits for any save that's under way. The lock is released once the files are read, so that a slow
 // reader of the output holds nobody up.
-pub fn load_between_saves(folder: Path) -> State {
+pub fn load_between_saves(folder: Path, needs_backup: Bool = false) -> State {
   // Locking the folder itself creates nothing.
   claim never uses files except [files.read, io.lock]
   claim before io.lock(locked, _, _) { locked == lock_path(folder) }
 
   _lock = io.lock(lock_path(folder), shared: true) catch e { fail not_saved(e) }
-  load(folder)
+  load(folder, needs_backup)
 }
 
 // A save follows a symbolic link, so one that leads to `backup` would overwrite it. A hard link
@@ -197,7 +207,11 @@ fn save(folder: Path, old_text: Str, state: State, wanted: Wanted) {
 // Sets the limits that `decide` chooses from the latest state, while other runs wait. Returns
 // false, and rewrites neither the quota file nor its backup, if those are the limits that it
 // already has.
-pub fn update<E>(folder: Path, decide: fn(State) -> Wanted fails E) -> Bool {
+pub fn update<E>(
+  folder: Path,
+  decide: fn(State) -> Wanted fails E,
+  needs_backup: Bool = false,
+) -> Bool {
   // The quota file is only replaced once the contents that it's expected to have are backed up.
   claim before Snapshot.replace_if_unchanged(seen, path, _, _) {
     last back_up(backup_folder, contents) returned _
@@ -217,7 +231,7 @@ pub fn update<E>(folder: Path, decide: fn(State) -> Wanted fails E) -> Bool {
       and written == text
   }
 
-  // Both files are read after any other run has finished saving.
+  // Every file is read after any other run has finished saving.
   claim before io.read_text(_, _) {
     last io.lock(locked, _, is_shared) returned _ and locked == lock_path(folder) and not is_shared
   }
@@ -265,7 +279,7 @@ pub fn update<E>(folder: Path, decide: fn(State) -> Wanted fails E) -> Bool {
   _lock = io.lock(lock_path(folder)) catch e { fail not_saved(e) }
   refuse_outside_links(folder)
   old_text = io.read_text(quotas_path(folder))
-  state = state_of(folder, old_text)
+  state = state_of(folder, old_text, needs_backup)
   wanted = decide(state)
   if not state.is_changed_by(wanted) {
     // An earlier run may have made this same change, and been stopped before it was durable.
@@ -278,8 +292,12 @@ pub fn update<E>(folder: Path, decide: fn(State) -> Wanted fails E) -> Bool {
 }
 
 // Does all that `update` does up to the save. Returns whether there would be anything to save.
-fn rehearse<E>(folder: Path, decide: fn(State) -> Wanted fails E) -> Bool {
-  state = load_between_saves(folder)
+fn rehearse<E>(
+  folder: Path,
+  decide: fn(State) -> Wanted fails E,
+  needs_backup: Bool = false,
+) -> Bool {
+  state = load_between_saves(folder, needs_backup)
   if not state.is_changed_by(decide(state)) { return false }
   refuse_links_to_backup(folder) catch io.Error(e) { fail not_saved(e) }
   true
@@ -290,6 +308,11 @@ pub fn update_or_rehearse<E>(
   folder: Path,
   is_dry_run: Bool,
   decide: fn(State) -> Wanted fails E,
+  needs_backup: Bool = false,
 ) -> Bool {
-  if is_dry_run { rehearse(folder, decide) } else { update(folder, decide) }
+  if is_dry_run {
+    rehearse(folder, decide, needs_backup)
+  } else {
+    update(folder, decide, needs_backup)
+  }
 }
