@@ -32,14 +32,18 @@ pub fn State.accounts_of(self, kind: Kind) -> List<Account> {
 }
 
 // An account with no record has no limits.
-pub fn State.record(self, account: Account) -> Record {
-  @file.records.get(account) else Record { space: no_quota, files: no_quota }
+fn record_in(file: QuotaFile, account: Account) -> Record {
+  file.records.get(account) else Record { space: no_quota, files: no_quota }
 }
 
-pub fn State.limits(self, account: Account) -> Limits {
-  record = @record(account)
+pub fn limits_in(file: QuotaFile, account: Account) -> Limits {
+  record = record_in(file, account)
   Limits { space: record.space.limit, files: record.files.limit }
 }
+
+pub fn State.record(self, account: Account) -> Record { record_in(@file, account) }
+
+pub fn State.limits(self, account: Account) -> Limits { limits_in(@file, account) }
 
 // An account that the usage file leaves out counts as keeping nothing.
 pub fn State.used(self, account: Account) -> Used {

@@ -13,6 +13,7 @@ import ./quota_file { QuotaFile }
 import ./store { BadFile, LinkedOutside, LinkedToBackup, NotSaved, Unconfirmed }
 import ./summary
 import ./template
+import ./undo
 
 // Apart from the editor's temporary files, everything is written by the function that backs up
 // first.
@@ -52,10 +53,13 @@ data Options {
   group: Bool,           // choose groups, and not users
   new: Bool,             // accept names that are in neither file
   template: cli.File?,   // apply the settings in this file, and open no editor
+  undo: Bool,            // put back the limits in "quotas.bak", and open no editor
   dry_run: Bool,         // show what would change, and save nothing
   list: Bool,            // only print the chosen names
 }
-  where all or not names.is_empty() or not tests.is_empty(), "expected a NAME, --all or --where",
+  where not undo or (template is none and not list),
+    "--undo can't be used with --template or --list",
+    all or not names.is_empty() or not tests.is_empty(), "expected a NAME, --all or --where",
     not all or names.is_empty(), "--all can't be used with names",
     not new or not names.is_empty(), "--new needs a NAME",
     not list or (template is none and not dry_run),
@@ -111,7 +115,11 @@ fn review(plan: Plan, choice: Choice, state: State, now: Moment) {
 }
 
 // Shows a summary of the limits that `decide` chooses, and then saves them, unless it's a dry run.
-fn commit<E>(job: Job, decide: fn(State, Moment) -> Plan fails E) -> Outcome {
+fn commit<E>(
+  job: Job,
+  decide: fn(State, Moment) -> Plan fails E,
+  needs_backup: Bool = false,
+) -> Outcome {
   var is_anyone_chosen = false
   has_changes = store.update_or_rehearse(job.folder, job.is_dry_run, state => {
     now = Clock.now()  // This is only for the tests and the summary. The store times the change.
@@ -119,7 +127,7 @@ fn commit<E>(job: Job, decide: fn(State, Moment) -> Plan fails E) -> Outcome {
     is_anyone_chosen = plan.chosen_count > 0
     review(plan, job.choice, state, now)
     plan.wanted
-  })
+  }, needs_backup)
 
   if not is_anyone_chosen { return :nobody_chosen }
   if not has_changes { :unchanged } else if job.is_dry_run { :previewed } else { :saved }
@@ -149,6 +157,14 @@ fn apply_template(job: Job, path: Path) -> Outcome {
   } catch Problems(problems) {
     fail BadFile { path: path.display(), problems: problems.all }
   }
+}
+
+fn apply_backup(job: Job) -> Outcome {
+  commit(job, (state, now) => {
+    backup = state.backup else panic("the store was asked for the backup")
+    chosen = job.choice.accounts(state, now)
+    Plan { wanted: undo.apply(backup, chosen), chosen_count: chosen.size }
+  }, needs_backup: true)
 }
 
 // No lock is held while the editor is open. So the files are read again afterward, and grace is
@@ -215,6 +231,8 @@ fn run(options: Options, choice: Choice, edit draft: Draft) -> Outcome {
     :listed
   } else if options.template is some(file) {
     apply_template(job, file.path())
+  } else if options.undo {
+    apply_backup(job)
   } else {
     edit_by_hand(job, edit draft)
   }
