@@ -1520,3 +1520,95 @@ test "someone who's still over after an undo keeps the start that they have" wit
     expect line_of("user ann").contains("space 5G 6G 7d 2027-03-01T09:00:01Z")
   })
 }
+
+table Damage | message: Str {
+  missing    | ": no such file or folder"
+  malformed  | ":5: user ann is listed twice"
+  misfit     | ":1: space hard (1G) is below space soft (2G)"
+  not_utf8   | ": it isn't UTF-8 text"
+  link_out   | " is a link to a file outside its folder"
+  folder     | ": it's a folder"
+}
+
+fn damage_backup(damage: Damage) {
+  match damage {
+    :missing => {}
+    :malformed => write_file("box/quotas.bak", sample_quotas + bo_within.replace("bo", "ann"))
+    :misfit => write_file("box/quotas.bak", "group other space 2G 1G 7d - files 1 2 7d -")
+    :not_utf8 => write_file("box/quotas.bak", concat(["# caf", [0xe9]]))
+    :link_out => {
+      write_file("box/quotas.bak", sample_quotas)
+      move_out_of_box("quotas.bak")
+    }
+    :folder => io.make_folders("box/quotas.bak")
+  }
+}
+
+test "only an undo needs a sound backup, and does even if nobody is chosen" with scenarios {
+  with_tool(() => {
+    with_template = set_up_box()
+    damage = each(Damage.all)
+    damage_backup(damage)
+    names = names_in_box()
+    for arguments in ["ann", "ann --except ann", "--all --dry-run", "--where expired --dry-run"] {
+      expect_refusal("-d box --undo {arguments}", ["box/quotas.bak{damage.message}"])
+    }
+
+    expect read_file("box/quotas") == sample_quotas and names_in_box() == names
+    expect run_command("-d box --list ann") == CommandResult { stdout: "ann\n" }
+    expect run_command("-d box ann") == CommandResult { stdout: "No changes.\n" }
+    expect run_command("{with_template} --dry-run") == CommandResult { stdout: ann_summary + dry }
+    if damage != :folder { expect run_command(with_template).exit_code == 0 }
+  })
+}
+
+test "an undo reads the backup once it has the lock" with scenarios {
+  with_tool(() => {
+    (option, last_line) = each(("", saved), ("--dry-run", dry))
+    if each(true, false) {
+      write_file("quotas.bak", sample_quotas.replace("5G 6G", "6G 6G"))
+    }
+
+    lock = io.lock("./")
+    process = start_command("--undo ann {option}")
+    scenarios.wait(1m)
+    write_file("quotas.bak", sample_quotas.replace("5G 6G", "4.5G 6G"))
+    _ = take lock
+    expect process.wait_for_exit(5m) == 0 and process.stdout() == ann_summary + last_line
+  })
+}
+
+// Gives ann and bo other limits in the backup. Going back to them begins no grace period.
+fn write_older_backup() -> Text {
+  older = sample_quotas.replace("files 1000 2000", "files 900 2000")
+  write_file("quotas.bak", older)
+  older
+}
+
+test "an undo and another save at once act as if one ran after the other" with scenarios {
+  set_time_limit(120s)
+  with_tool(() => {
+    _ = write_older_backup()
+    write_file("patient", "files grace 30d")
+    (first, second) = each(
+      ("--undo --all", "--undo ann"),
+      ("--undo --all", "-t patient ann"),
+      ("-t patient ann", "--undo --all"),
+      ("--undo --all --dry-run", "-t patient ann"),
+    )
+
+    check_concurrent(first, second)
+  })
+}
+
+test "an undo on a full disk can be tried again" with scenarios {
+  with_tool(() => {
+    older = write_older_backup()
+    scenarios.main_host().edit_disk(disk => { disk.free_bytes = each(0, sample_quotas.size + 10) })
+    expect run_command("--undo --all").stderr.contains("the disk is full, so nothing was changed")
+    expect read_file("quotas") == sample_quotas and read_file("quotas.bak") == older
+
+    scenarios.main_host().edit_disk(disk => { disk.free_bytes = 1_000_000 })
+    expect run_command("--undo --all").exit_code == 0 and line_of("user bo").contains("files 900")
+  })
+}

@@ -210,3 +210,18 @@ test "a bad backup only matters if it's needed" {
   expect load("box").backup is none
   expect update_or_rehearse("box", each(true, false), lowered_for_ann)
 }
+
+test "wherever the power is cut, the older backup is somewhere until the save is made" {
+  for name in ["quotas", "usage"] { io.save("box/{name}", io.read("box/{name}")) }
+  io.save("box/quotas.bak", "older")
+  Fs.supports_links = each(true, false)
+  cut_after = each(0..=30)
+  Disk.power_loss_after = cut_after
+  _ = update("box", lowered_for_ann) catch _ { false }
+  if cut_after == 30 { expect Disk.power_loss_after > 0 }  // So no step was left out.
+  Disk.restart(each(0..10))
+
+  expect quotas() != sample_quotas
+    or io.read_text("box/quotas.bak") == "older"
+    or io.read_text("box/quotas.bak.undo") == "older"
+}

@@ -102,3 +102,30 @@ for name in quotas usage; do
     [ "$(head -n 1 err)" = "editquota: box/$name is a link to a file outside its folder" ] &&
     [ ! -e box/quotas.bak ] && grep -q 'soft 3G' "$draft" || fail . box
 done
+
+# An undo holds the backup to the same rule. Any other edit just replaces the link.
+name=quotas.bak
+echo 'user ann  space 3G 6G 7d -  files 1000 2000 7d -' > quotas.bak.sample
+undoing() {
+  for option in --undo '--undo --dry-run'; do
+    "$1" . box $option
+    "$1" box . $option
+    "$1" . via $option
+    "$1" / "$top/box" $option
+  done
+}
+
+for target in "../other/$name" "$top/other/$name" "$TMPDIR/far" "door/$name" hop .. \
+  ../other/missing /etc/passwd; do
+  undoing expect_refusal
+  edit . box --template "$top/template"
+  [ "$code" = 0 ] && [ ! -s err ] && [ ! -L "box/$name" ] && cmp -s quotas.sample "box/$name" &&
+    cmp -s "$name.sample" "other/$name" || fail . box
+done
+
+for target in real inner_door/real "$top/via/inner_hop"; do
+  set_up
+  edit . box --undo
+  [ "$code" = 0 ] && [ ! -s err ] && grep -q 'space 3G 6G 7d 2' box/quotas &&
+    cmp -s quotas.sample "box/$name" && cmp -s "$name.sample" box/real || fail . box
+done
