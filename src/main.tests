@@ -1612,3 +1612,103 @@ test "an undo on a full disk can be tried again" with scenarios {
     expect run_command("--undo --all").exit_code == 0 and line_of("user bo").contains("files 900")
   })
 }
+
+// One resource of one user, as the backup has it. The hard level is `headroom` above the soft one.
+data Earlier { soft: Small?, headroom: Small?, days: Small, has_start: Bool }
+type Backup = [[Earlier; 2]?; 6]
+
+// A soft level, a hard level and a number of days.
+type Values = (Int?, Int?, Int)
+
+const unlimited_values: Values = (none, none, 7)
+
+fn Earlier.values(self) -> Values {
+  soft = @soft else return (none, none, @days)
+  (soft, @headroom.map(headroom => soft + headroom), @days)
+}
+
+fn Earlier.text(self) -> Text {
+  (soft, hard, days) = @values()
+  levels = [soft, hard].map(level => level.map(amount => "{amount}") else "unlimited").join(" ")
+  "{levels} {days * 24}h {if @has_start { "2001-01-01T00:00:00Z" } else { "-" }}"
+}
+
+// The values and the start that a user's line has for space (0) or files (1).
+fn on_record(name: Str, resource: Int) -> (Values, Moment?) {
+  line = line_of("user {name}")
+  if line.is_empty() { return (unlimited_values, none) }
+  words = line.words().list()[3 + 5 * resource..]
+  [soft, hard, days] = [0, 1, 2].map(at => words[at].trim_chars(ascii_set("Bds")).to_int())
+    else panic("there are three")
+  ((soft, hard, days else panic("it's whole days")), time.parse(words[3]))
+}
+
+test "an undo and its dry run agree with a model of the rules" (
+  people: People,
+  rules: Rules,
+  backup: Backup,
+) with scenarios {
+  with_tool(() => {
+    (options, chosen) = set_up_people(people, rules)
+    var backup_text = ""
+    for index, line in reverse backup {
+      [space, files] = line else continue
+      backup_text.add("user u{index} space {space.text()} files {files.text()}\n")
+    }
+
+    write_file("quotas.bak", backup_text)
+    names = List.filled_by(backup.size, index => "u{index}")
+    old_quotas = read_file("quotas")
+    old_lines = names.map(name => line_of("user {name}"))
+    old_records = names.map(name => [on_record(name, 0), on_record(name, 1)])
+
+    preview = run_command("{options} --undo --dry-run")
+    began = Clock.now()
+    real = run_command("{options} --undo")
+    expect preview == CommandResult { ..real, stdout: real.stdout.replace(saved, dry) }
+
+    var unmeasured = List<Text>(), is_anyone_changed = false
+    for index, name in names {
+      var is_changed = false
+      for resource in 0..2 {
+        (was, old_start) = old_records[index][resource]
+        wanted = backup[index].map(line => line[resource].values()) else unlimited_values
+        if not chosen.has(name) or wanted == was {
+          expect on_record(name, resource) == (was, old_start)
+          continue
+        }
+
+        person = people[index]
+        if old_start is not none and not person.has_usage { unmeasured.push_unique(name) }
+        if real.exit_code != 0 { continue }
+        is_changed = true
+        (values, start) = on_record(name, resource)
+        used = if person.has_usage { person.holdings[resource].used } else { 0 }
+        expect values == wanted
+        if used <= (wanted.0 else 99) {
+          expect start is none
+        } else if used > (was.0 else 99) and old_start is not none {
+          expect start == old_start
+        } else {
+          expect start is some(at) and began <= at <= Clock.now() + 1s
+        }
+      }
+
+      expect is_changed == (line_of("user {name}") != old_lines[index])
+      expect is_changed == real.stdout.contains("user {name}\n")
+      is_anyone_changed = is_anyone_changed or is_changed
+    }
+
+    expect read_file("quotas.bak") == if is_anyone_changed { old_quotas } else { backup_text }
+    if chosen.is_empty() {
+      expect real == no_match
+    } else if unmeasured.is_empty() {
+      last_line = if is_anyone_changed { saved } else { "No changes.\n" }
+      expect real.exit_code == 0
+      expect real.stdout.ends_with(total_of(chosen.size, real.stdout) + last_line)
+    } else {
+      stderr = unmeasured.map(name => "editquota: {no_usage_message("user {name}")}\n").join("")
+      expect real == CommandResult { exit_code: 1, stderr }
+    }
+  })
+}
