@@ -52,6 +52,11 @@ pub fn Choice.accounts(self, state: State, now: Moment) -> List<Account> {
     every name in @excepted { state.knows(Account { kind: @kind, name }) }
   }
 
+  // Nor does a test hide a mistyped name.
+  claim if succeeds and not @accepts_new {
+    every name in @names { state.knows(Account { kind: @kind, name }) }
+  }
+
   spared = @accounts_named(@excepted)
   mistyped = spared.keys().filter(account => not state.knows(account))
   if not mistyped.is_empty() { fail UnknownExcepted { accounts: mistyped } }

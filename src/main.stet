@@ -160,6 +160,31 @@ fn apply_template(job: Job, path: Path) -> Outcome {
 }
 
 fn apply_backup(job: Job) -> Outcome {
+  // What's saved is the limits in the backup that the store has just read.
+  claim before State.changed_records(_, saved, _) {
+    last store.read_backup(folder) returned backup
+      and folder == job.folder
+      and every account, limits in saved { undo.is_as_in(backup, account, limits) }
+  }
+
+  // They're given to exactly those who are chosen by the files that they're saved over.
+  claim before State.changed_records(latest, saved, _) {
+    last Choice.accounts(_, _, now) returned _ and every account: Account {
+      saved.has(account) == job.choice.includes(latest, account, now)
+    }
+  }
+
+  // "No changes" goes by the same limits, for everyone who's chosen.
+  claim before State.is_changed_by(latest, compared) {
+    last store.read_backup returned backup
+      and last Choice.accounts(_, _, now) returned _
+      and every account: Account {
+        if job.choice.includes(latest, account, now) {
+          compared.get(account) is some(limits) and undo.is_as_in(backup, account, limits)
+        }
+      }
+  }
+
   commit(job, (state, now) => {
     backup = state.backup else panic("the store was asked for the backup")
     chosen = job.choice.accounts(state, now)

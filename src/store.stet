@@ -52,6 +52,12 @@ fn refuse_outside_links(folder: Path) {
 }
 
 fn read_backup(folder: Path) -> QuotaFile {
+  claim if succeeds {
+    last io.read_text(from, _) returned contents
+      and from == backup_path(folder)
+      and result.source_lines() == contents.parts('\n')
+  }
+
   path = backup_path(folder)
   refuse_outside_link(path, folder)
   text = io.read_text(path)
