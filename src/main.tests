@@ -473,8 +473,7 @@ fn lower_ann_during(meanwhile: fn()) -> CommandResult {
   process = start_command("ann bo")
   scenarios.wait(30s)
   meanwhile()
-  exit_code = process.wait_for_exit(5m) else panic("the command didn't end")
-  CommandResult { exit_code, stdout: process.stdout(), stderr: process.stderr() }
+  outcome_of(process)
 }
 
 test "a change to another user while the editor is open is kept" with scenarios {
@@ -778,9 +777,7 @@ test "whenever a signal stops a save, it's made or the folder is as it was" with
     if steps == 20 { expect process.exit_code() == 0 }  // So no part was left out.
     process.signal(:int)
 
-    exit_code = process.wait_for_exit(5m) else panic("the command didn't end")
-    outcome = CommandResult { exit_code, stdout: process.stdout(), stderr: process.stderr() }
-    expect_saved_or_untouched(before, outcome)
+    expect_saved_or_untouched(before, outcome_of(process))
     expect names_in_box().all(name => name is "quotas" | "quotas.bak" | "usage")
   })
 }
@@ -1575,6 +1572,48 @@ test "an undo reads the backup once it has the lock" with scenarios {
     write_file("quotas.bak", sample_quotas.replace("5G 6G", "4.5G 6G"))
     _ = take lock
     expect process.wait_for_exit(5m) == 0 and process.stdout() == ann_summary + last_line
+  })
+}
+
+const all_on_5g = """
+  user ann space 5G 6G 7d - files 1000 2000 7d -
+  user bo space 5G 6G 7d - files 1000 2000 7d -
+  user cy space 5G 6G 7d - files 1000 2000 7d -
+
+  """
+
+const ann_on_3g =
+  all_on_5g.replace("ann space 5G 6G 7d -", "ann space 3G 6G 7d 2027-01-03T09:00:00Z")
+
+fn set_up_three(quotas: Str) {
+  write_file("quotas", quotas)
+  write_file("usage", "user ann 4G 800\nuser bo 4G 800\nuser cy 4G 800\n")
+  write_file("lower", "space soft 3G\n")
+}
+
+fn outcome_of(process: scenarios.HostProcess) -> CommandResult {
+  exit_code = process.wait_for_exit(5m) else panic("the command didn't end")
+  CommandResult { exit_code, stdout: process.stdout(), stderr: process.stderr() }
+}
+
+const saved_meanwhile = CommandResult {
+  exit_code: 1,
+  stderr: "editquota: somebody else saved meanwhile, so nothing was changed\n",
+}
+
+test "an undo that waits for somebody else's save doesn't take it back" with scenarios {
+  with_tool(() => {
+    set_up_three(ann_on_3g)
+    write_file("quotas.bak", all_on_5g)
+    lock = io.lock("./")
+    process = start_command("--undo --all")
+    scenarios.wait(5s)
+    theirs = ann_on_3g.replace("bo space 5G", "bo space 6G")
+    io.save("quotas.bak", ann_on_3g)
+    io.save("quotas", theirs)
+    _ = take lock
+    expect outcome_of(process) == saved_meanwhile
+    expect read_file("quotas") == theirs and read_file("quotas.bak") == ann_on_3g
   })
 }
 
