@@ -1617,6 +1617,110 @@ test "an undo that waits for somebody else's save doesn't take it back" with sce
   })
 }
 
+// What the lock's holder may do.
+table Deed         | writes_quotas: Bool {
+  save             | true
+  undo             | true
+  rewrite_in_place | true
+  hide_a_rewrite   | true
+  fail_to_save     | false
+  replace_usage    | false
+  change_mode      | false
+}
+
+type Deeds = List<Deed> where it.size <= 4
+
+// `turn` makes each new text differ from the others, though it has the same size.
+fn Deed.perform(self, turn: Int) {
+  (quotas, backup) = (io.read_text("quotas"), io.read_text("quotas.bak"))
+  edited = ann_on_3g.replace("bo space 5G", "bo space {turn}G")
+  match self {
+    :save | :undo => {
+      io.save("quotas.bak", quotas)
+      io.save("quotas", if self is :save { edited } else { backup })
+    }
+    :rewrite_in_place | :hide_a_rewrite => {
+      was = file_details.metadata("quotas", follow: true) else panic("it was just read")
+      io.open_to_write("quotas").write_at(0, edited)
+      if self is :hide_a_rewrite { file_details.set_times("quotas", was.modified, was.accessed) }
+    }
+    :fail_to_save => for text in [quotas, backup] { io.save("quotas.bak", text) }
+    :replace_usage => io.save("usage", io.read("usage"))
+    :change_mode => file_details.chmod("quotas", 0o640)
+  }
+}
+
+// Runs the command while the lock's holder does these things. If it's refused, it has to leave the
+// files as the holder did.
+fn run_behind(deeds: [Deed], arguments: Str) -> CommandResult {
+  set_up_three(ann_on_3g)
+  write_file("quotas.bak", all_on_5g)
+  lock = io.lock("./")
+  process = start_command(arguments)
+  scenarios.wait(1s)
+  for turn, deed in deeds {
+    deed.perform(turn)
+    scenarios.wait(1s)
+  }
+
+  theirs = (read_file("quotas"), read_file("quotas.bak"))
+  _ = take lock
+  outcome = outcome_of(process)
+  if outcome.exit_code != 0 {
+    expect (read_file("quotas"), read_file("quotas.bak")) == theirs
+  }
+
+  outcome
+}
+
+table Whom | arguments: Str {
+  everyone | "--all"
+  mine     | "ann"
+  others   | "cy"
+  nobody   | "--where 'space soft = 1K'"
+  unknown  | "zed"
+}
+
+test "an undo is refused if quotas is written while it waits, and otherwise acts as if it hadn't" (
+  deeds: Deeds,
+  whom: Whom,
+  is_dry_run: Bool,
+) with scenarios {
+  with_tool(() => {
+    arguments = "--undo {whom.arguments} {if is_dry_run { "--dry-run" } else { "" }}"
+    set_up_three(ann_on_3g)
+    write_file("quotas.bak", all_on_5g)
+    at_once = run_command(arguments)
+    expect run_behind(deeds, arguments)
+      == if deeds.any(deed => deed.writes_quotas) { saved_meanwhile } else { at_once }
+  })
+}
+
+test "an undo is refused after two saves that leave both files with the same bytes" with scenarios {
+  with_tool(() => {
+    expect run_behind([:undo, :undo], "--undo --all") == saved_meanwhile
+    expect read_file("quotas") == ann_on_3g and read_file("quotas.bak") == all_on_5g
+  })
+}
+
+test "whenever an undo starts during a save, that stays unless it was already made" with scenarios {
+  with_tool(() => {
+    set_up_three(ann_on_3g)
+    write_file("quotas.bak", all_on_5g)
+    scenarios.set_disk_fault(:slow(200ms), optional: true)
+    theirs = start_command("-t lower bo")
+    steps = each(1..=20)
+    scenarios.wait(100ms * steps)
+    is_made = line_of("user bo").contains("space 3G")
+    if steps == 20 { expect is_made }  // So no part was left out.
+
+    outcome = outcome_of(start_command("--undo --all"))
+    expect theirs.wait_for_exit(5m) == 0
+    expect if is_made { outcome.exit_code == 0 } else { outcome == saved_meanwhile }
+    expect line_of("user bo").contains(if is_made { "space 5G" } else { "space 3G" })
+  })
+}
+
 // Gives ann and bo other limits in the backup. Going back to them begins no grace period.
 fn write_older_backup() -> Text {
   older = sample_quotas.replace("files 1000 2000", "files 900 2000")
