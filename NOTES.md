@@ -1,8 +1,7 @@
 # Notes
 
 ## Open questions
-- **Should an undo bring back a grace start that the edit cleared?** Say that bo was over 5G with his grace run out, and a wrong template gave him 10G. "As though my edit had never been made" would give him his old start. But the undo lowers his soft level, and rule 2 says that grace then begins now, and never earlier. The rule wins, so he gets a whole new grace period, and the summary says so. Likewise by rule 3, someone whose grace began with the wrong edit keeps that start if they're still over after the undo.
-- **Should an undo be refused if somebody else saves while it waits for the lock?** The backup is read after the wait, as the ticket asks, so today it acts as if it had been started after that save, and reverses that one for the chosen accounts. That takes "meanwhile" in rule 6 to begin when the files are read, as it does for a template.
+None.
 
 ## Rules that must always hold
 1. No limit has its hard level below its soft level.
@@ -18,6 +17,7 @@
 11. On the same files at the same time, a dry run shows exactly the changes that the real run makes.
 12. After an undo, each chosen account has the soft levels, hard levels and grace periods that the backup had for it.
 13. An undo never changes an account that I didn't choose.
+14. An undo never reverses a save that was finished after I started it.
 
 ## Other rules
 - Being exactly at a level isn't being over it. A level of 0 allows nothing.
@@ -62,7 +62,9 @@
 - A dry run with the editor is refused before that opens if the quota folder is also the temporary folder, and asks for another `TMPDIR`. A temporary folder that's somewhere below the quota folder is used as usual.
 - A list ends quietly if its reader stops early, as `head` does.
 - An undo takes only limits from the backup. Grace starts are begun, kept or cleared as in any edit, and comments and spelling aren't brought back.
-- An undo goes back to the backup whoever has changed `quotas` since, so it also reverses a change of limits that was made there by hand.
+- An undo goes back to the backup whoever changed `quotas` before the undo started, so it also reverses a change of limits that was made there by hand.
+- For rule 14, an undo starts when it first looks at `quotas`, just after reading its command line, and a save is finished once it has replaced `quotas`, even if it still holds the lock.
+- Any write to `quotas` during an undo's wait refuses it, even one that leaves the same bytes, or a `touch`. A change to `usage`, to the backup or to permissions doesn't.
 - "Either file" never includes the backup. An account that's only there isn't chosen by `--all`, and naming it takes `--new`.
 - For an undo, the backup is held to the same rules as `quotas`, for its lines, its encoding and where it may link to. An empty one is sound, and makes everyone who's chosen unlimited. A dry run reads it together with the other two files.
 - If an undo crashes between its backup and its save, the backup is a copy of `quotas`, so trying again says `No changes.` The older backup is then in `quotas.bak.undo` until the next save.

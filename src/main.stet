@@ -10,7 +10,7 @@ import ./conditions { Condition }
 import ./editor { Draft, Stopped }
 import ./lines { Problems }
 import ./quota_file { QuotaFile }
-import ./store { BadFile, LinkedOutside, LinkedToBackup, NotSaved, Unconfirmed }
+import ./store { BadFile, LinkedOutside, LinkedToBackup, NotSaved, SavedMeanwhile, Unconfirmed }
 import ./summary
 import ./template
 import ./undo
@@ -118,7 +118,7 @@ fn review(plan: Plan, choice: Choice, state: State, now: Moment) {
 fn commit<E>(
   job: Job,
   decide: fn(State, Moment) -> Plan fails E,
-  needs_backup: Bool = false,
+  undoing: store.Version? = none,
 ) -> Outcome {
   var is_anyone_chosen = false
   has_changes = store.update_or_rehearse(job.folder, job.is_dry_run, state => {
@@ -127,7 +127,7 @@ fn commit<E>(
     is_anyone_chosen = plan.chosen_count > 0
     review(plan, job.choice, state, now)
     plan.wanted
-  }, needs_backup)
+  }, undoing)
 
   if not is_anyone_chosen { return :nobody_chosen }
   if not has_changes { :unchanged } else if job.is_dry_run { :previewed } else { :saved }
@@ -185,11 +185,13 @@ fn apply_backup(job: Job) -> Outcome {
       }
   }
 
+  // After a wait for the lock, the backup may be that of somebody else's save.
+  started_from = store.current_version(job.folder)
   commit(job, (state, now) => {
     backup = state.backup else panic("the store was asked for the backup")
     chosen = job.choice.accounts(state, now)
     Plan { wanted: undo.apply(backup, chosen), chosen_count: chosen.size }
-  }, needs_backup: true)
+  }, undoing: started_from)
 }
 
 // No lock is held while the editor is open. So the files are read again afterward, and grace is
@@ -323,6 +325,7 @@ fn run_and_report(options: Options, choice: Choice) -> u8 {
         }
       }
       Unconfirmed(save) => complain("{save.cause.unquoted()}, so the edit may not have been saved")
+      SavedMeanwhile(_) => complain("somebody else saved meanwhile, so nothing was changed")
       LinkedOutside(link) => complain("{link.path} is a link to a file outside its folder")
       LinkedToBackup(link) => {
         problem = "{link.quotas} is a link to the same file as {link.backup}"

@@ -1740,7 +1740,7 @@ test "an undo and another save at once act as if one ran after the other" with s
       ("--undo --all --dry-run", "-t patient ann"),
     )
 
-    check_concurrent(first, second)
+    check_concurrent(first, second, busy: ["somebody else saved meanwhile"])
   })
 }
 

@@ -3,6 +3,7 @@ import file_changes { Snapshot }
 import file_details
 import file_trees
 import io
+import system { Stat }
 import unix { Metadata }
 import ./changes { State, Wanted }
 import ./lines { Problem }
@@ -29,6 +30,8 @@ pub data LinkedToBackup { quotas: Text, backup: Text }
 
 pub data LinkedOutside { path: Text }
 
+pub data SavedMeanwhile {}
+
 // A save failed without changing the quota file. The backup is as it was too, unless there's a
 // `restore_error`.
 pub data NotSaved { reason: Text, restore_error: io.Error? = none }
@@ -51,6 +54,28 @@ fn refuse_outside_links(folder: Path) {
   for path in [quotas_path(folder), usage_path(folder)] { refuse_outside_link(path, folder) }
 }
 
+// The quota file at one moment. The bytes alone would miss two saves that cancel out, and the stat
+// alone would miss a write that keeps the size and the time.
+pub data Version { stat: Stat?, bytes: List<u8>? }
+
+// This takes no lock, so the bytes may be half written. They're only for comparing.
+pub fn current_version(folder: Path) -> Version {
+  path = quotas_path(folder)
+  refuse_outside_link(path, folder)
+  stat = io.stat(path) else return Version { stat: none, bytes: none }
+  seen = file_changes.snapshot(path) catch io.Error { reason: :changed, .. } {
+    fail SavedMeanwhile {}
+  }
+
+  Version { stat, bytes: seen.bytes }
+}
+
+fn refuse_save_since(version: Version, folder: Path, quotas_text: Str) {
+  if version.bytes != quotas_text.bytes or version.stat != io.stat(quotas_path(folder)) {
+    fail SavedMeanwhile {}
+  }
+}
+
 fn read_backup(folder: Path) -> QuotaFile {
   claim if succeeds {
     last io.read_text(from, _) returned contents
@@ -64,31 +89,33 @@ fn read_backup(folder: Path) -> QuotaFile {
   QuotaFile.parse(text) catch problem { fail bad_file(path, problem) }
 }
 
-fn state_of(folder: Path, quotas_text: Str, needs_backup: Bool) -> State {
+// `undoing` is the version that an undo started from, and is none for any other edit.
+fn state_of(folder: Path, quotas_text: Str, undoing: Version?) -> State {
+  if undoing is some(version) { refuse_save_since(version, folder, quotas_text) }
   usage_text = io.read_text(usage_path(folder))
   State {
     file: QuotaFile.parse(quotas_text) catch problem {
       fail bad_file(quotas_path(folder), problem)
     },
     usage: usage.parse(usage_text) catch problem { fail bad_file(usage_path(folder), problem) },
-    backup: if needs_backup { read_backup(folder) } else { none },
+    backup: if undoing is not none { read_backup(folder) } else { none },
   }
 }
 
-pub fn load(folder: Path, needs_backup: Bool = false) -> State {
+pub fn load(folder: Path, undoing: Version? = none) -> State {
   refuse_outside_links(folder)
-  state_of(folder, io.read_text(quotas_path(folder)), needs_backup)
+  state_of(folder, io.read_text(quotas_path(folder)), undoing)
 }
 
 // Waits for any save that's under way. The lock is released once the files are read, so that a slow
 // reader of the output holds nobody up.
-pub fn load_between_saves(folder: Path, needs_backup: Bool = false) -> State {
+pub fn load_between_saves(folder: Path, undoing: Version? = none) -> State {
   // Locking the folder itself creates nothing.
   claim never uses files except [files.read, io.lock]
   claim before io.lock(locked, _, _) { locked == lock_path(folder) }
 
   _lock = io.lock(lock_path(folder), shared: true) catch e { fail not_saved(e) }
-  load(folder, needs_backup)
+  load(folder, undoing)
 }
 
 // A save follows a symbolic link, so one that leads to `backup` would overwrite it. A hard link
@@ -216,7 +243,7 @@ fn save(folder: Path, old_text: Str, state: State, wanted: Wanted) {
 pub fn update<E>(
   folder: Path,
   decide: fn(State) -> Wanted fails E,
-  needs_backup: Bool = false,
+  undoing: Version? = none,
 ) -> Bool {
   // The quota file is only replaced once the contents that it's expected to have are backed up.
   claim before Snapshot.replace_if_unchanged(seen, path, _, _) {
@@ -285,7 +312,7 @@ pub fn update<E>(
   _lock = io.lock(lock_path(folder)) catch e { fail not_saved(e) }
   refuse_outside_links(folder)
   old_text = io.read_text(quotas_path(folder))
-  state = state_of(folder, old_text, needs_backup)
+  state = state_of(folder, old_text, undoing)
   wanted = decide(state)
   if not state.is_changed_by(wanted) {
     // An earlier run may have made this same change, and been stopped before it was durable.
@@ -301,9 +328,9 @@ pub fn update<E>(
 fn rehearse<E>(
   folder: Path,
   decide: fn(State) -> Wanted fails E,
-  needs_backup: Bool = false,
+  undoing: Version? = none,
 ) -> Bool {
-  state = load_between_saves(folder, needs_backup)
+  state = load_between_saves(folder, undoing)
   if not state.is_changed_by(decide(state)) { return false }
   refuse_links_to_backup(folder) catch io.Error(e) { fail not_saved(e) }
   true
@@ -314,11 +341,7 @@ pub fn update_or_rehearse<E>(
   folder: Path,
   is_dry_run: Bool,
   decide: fn(State) -> Wanted fails E,
-  needs_backup: Bool = false,
+  undoing: Version? = none,
 ) -> Bool {
-  if is_dry_run {
-    rehearse(folder, decide, needs_backup)
-  } else {
-    update(folder, decide, needs_backup)
-  }
+  if is_dry_run { rehearse(folder, decide, undoing) } else { update(folder, decide, undoing) }
 }

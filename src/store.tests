@@ -201,12 +201,12 @@ test "the backup comes with the other files if it's needed" {
   expect not update_or_rehearse("box", each(true, false), state => {
     expect state.backup == QuotaFile.parse(sample_quotas) and state.backup != state.file
     Map()
-  }, needs_backup: true)
+  }, undoing: current_version("box"))
 }
 
 test "a bad backup only matters if it's needed" {
   io.save("box/quotas.bak", "\nnonsense")
-  expect load("box", needs_backup: true) fails BadFile { path: "box/quotas.bak", .. }
+  expect load("box", undoing: current_version("box")) fails BadFile { path: "box/quotas.bak", .. }
   expect load("box").backup is none
   expect update_or_rehearse("box", each(true, false), lowered_for_ann)
 }
