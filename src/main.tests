@@ -1721,6 +1721,49 @@ test "whenever an undo starts during a save, that stays unless it was already ma
   })
 }
 
+const cut_off = CommandResult {
+  exit_code: 1,
+  stderr: "editquota: a save was cut off, so nothing was changed. In the quota folder, "
+    + "renaming quotas.bak.undo to quotas.bak brings the backup back\n",
+}
+
+fn three_files() -> [Text?; 3] {
+  [read_file("quotas"), read_file("quotas.bak"), read_file("quotas.bak.undo")]
+}
+
+test "after a save is cut off, an undo is refused, but other commands go ahead" with scenarios {
+  with_tool(() => {
+    set_up_three(ann_on_3g)
+    write_file("quotas.bak", ann_on_3g)
+    write_file("quotas.bak.undo", all_on_5g)
+    before = three_files()
+    expect run_command("--undo --all") == cut_off
+    expect run_command("--undo --where 'space soft = 1K' --dry-run") == cut_off
+    expect run_command("--list --all") == CommandResult { stdout: "ann\nbo\ncy\n" }
+    expect run_command("ann") == CommandResult { stdout: "No changes.\n" }
+    expect three_files() == before
+
+    expect run_command("-t lower bo") == CommandResult {
+      stdout: """
+        user bo
+          space soft: 5G -> 3G
+          space: 4G in use, so grace begins now, and lasts 7d
+        {saved}
+        """,
+    }
+  })
+}
+
+test "a working file that's left from a finished save doesn't stop an undo" with scenarios {
+  with_tool(() => {
+    set_up_three(ann_on_3g)
+    write_file("quotas.bak", all_on_5g)
+    write_file("quotas.bak.undo", all_on_5g.replace("bo space 5G", "bo space 2G"))
+    total = "Total: chosen 3, changed 1, grace begins 0, grace ran out 0, above hard 0\n"
+    expect run_command("--undo --all") == CommandResult { stdout: ann_put_back + total + saved }
+  })
+}
+
 // Gives ann and bo other limits in the backup. Going back to them begins no grace period.
 fn write_older_backup() -> Text {
   older = sample_quotas.replace("files 1000 2000", "files 900 2000")
