@@ -1764,6 +1764,59 @@ test "a working file that's left from a finished save doesn't stop an undo" with
   })
 }
 
+test "wherever a save is killed, an undo takes back the last one that was made" with scenarios {
+  with_tool(() => {
+    set_up_three(ann_on_3g)
+    write_file("quotas.bak", all_on_5g)
+    has_links = each(true, false)
+    scenarios.main_host().edit_disk(disk => { disk.supports_links = has_links })
+    scenarios.set_disk_fault(:slow(200ms), optional: true)
+    process = start_command(each("--undo --all", "-t lower bo"))
+    steps = each(1..=20)
+    scenarios.wait(100ms * steps)
+    if steps == 20 { expect process.exit_code() == 0 }  // So no part was left out.
+    process.signal(:kill)
+    expect process.wait_for_exit(5m) is not none
+    scenarios.set_disk_fault(:ok)
+
+    is_made = read_file("quotas") != ann_on_3g
+    var outcome = run_command("--undo --all")
+    if outcome == cut_off {
+      io.rename("quotas.bak.undo", "quotas.bak")
+      outcome = run_command("--undo --all")
+    }
+
+    expect outcome.exit_code == 0 and line_of("user bo").contains("space 5G")
+    expect line_of("user ann").contains(if is_made { "space 3G" } else { "space 5G" })
+  })
+}
+
+test "an undo is refused just if the backup is a copy and the older one isn't" with scenarios {
+  with_tool(() => {
+    arguments = "--undo {each(Whom.all).arguments} {each("", "--dry-run")}"
+    for backup in [ann_on_3g, ann_on_3g + "\n", all_on_5g] {
+      set_up_three(ann_on_3g)
+      write_file("quotas.bak", backup)
+      io.remove("quotas.bak.undo")
+      without_older = run_command(arguments)
+      expect without_older != cut_off
+
+      for older in [concat([ann_on_3g]), concat([all_on_5g]), [], concat(["# caf", [0xe9]])] {
+        set_up_three(ann_on_3g)
+        write_file("quotas.bak", backup)
+        write_file("quotas.bak.undo", older)
+        if backup == ann_on_3g and older != ann_on_3g.bytes {
+          expect run_command(arguments) == cut_off
+          expect read_file("quotas") == ann_on_3g and read_file("quotas.bak") == backup
+          expect io.read("quotas.bak.undo") == older
+        } else {
+          expect run_command(arguments) == without_older
+        }
+      }
+    }
+  })
+}
+
 // Gives ann and bo other limits in the backup. Going back to them begins no grace period.
 fn write_older_backup() -> Text {
   older = sample_quotas.replace("files 1000 2000", "files 900 2000")
