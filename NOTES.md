@@ -44,7 +44,7 @@ None.
 - While the editor is open, Ctrl-C is left to it. At other times, a signal gives the command 5 seconds to keep the text, and a second Ctrl-C ends it at once.
 - The summary asks for no confirmation. If it can't be printed, nothing is saved.
 - When a save fails with `quotas` unchanged, the message includes "nothing was changed", after any summary, and no working file stays in the folder. If it fails once `quotas` may have been replaced, the message says that the edit may not have been saved, and the backup has the old file.
-- After a crash, the backup is the older one or the new one. The next save removes any working files.
+- After a crash, the backup is the older one or the new one. The next save removes any working files, even if it then fails.
 - If a failing disk won't even let the older backup be renamed back, the message says so, and it stays in `quotas.bak.undo` until the next save.
 - Both files have to exist, and be UTF-8. A byte-order mark at the start of a line is skipped, and stays in `quotas`. A bad or repeated line in either stops the command, with its line number.
 - `quotas` and `usage` may be symbolic links, but only to files inside their folder, which may itself be reached by a link. One that leads outside is refused, even if nothing is there, before any editor opens and again at the save. A link that only gets back inside by way of an outside link may be refused too, unless that link is to the folder or one above it. If the outside file has the name of one inside, the runtime may print a line of its own before the refusal.
@@ -67,4 +67,4 @@ None.
 - Any write to `quotas` during an undo's wait refuses it, even one that leaves the same bytes, or a `touch`. A change to `usage`, to the backup or to permissions doesn't.
 - "Either file" never includes the backup. An account that's only there isn't chosen by `--all`, and naming it takes `--new`.
 - For an undo, the backup is held to the same rules as `quotas`, for its lines, its encoding and where it may link to. An empty one is sound, and makes everyone who's chosen unlimited. A dry run reads it together with the other two files.
-- If an undo crashes between its backup and its save, the backup is a copy of `quotas`, so trying again says `No changes.` The older backup is then in `quotas.bak.undo` until the next save.
+- An undo only looks at `quotas.bak.undo` if the backup is the same as `quotas`. It's then refused too if that file can't be read, or links out of the folder.

@@ -10,7 +10,9 @@ import ./conditions { Condition }
 import ./editor { Draft, Stopped }
 import ./lines { Problems }
 import ./quota_file { QuotaFile }
-import ./store { BadFile, LinkedOutside, LinkedToBackup, NotSaved, SavedMeanwhile, Unconfirmed }
+import ./store {
+  BadFile, CutOff, LinkedOutside, LinkedToBackup, NotSaved, SavedMeanwhile, Unconfirmed,
+}
 import ./summary
 import ./template
 import ./undo
@@ -162,7 +164,7 @@ fn apply_template(job: Job, path: Path) -> Outcome {
 fn apply_backup(job: Job) -> Outcome {
   // What's saved is the limits in the backup that the store has just read.
   claim before State.changed_records(_, saved, _) {
-    last store.read_backup(folder) returned backup
+    last store.read_backup(folder, _) returned backup
       and folder == job.folder
       and every account, limits in saved { undo.is_as_in(backup, account, limits) }
   }
@@ -326,6 +328,10 @@ fn run_and_report(options: Options, choice: Choice) -> u8 {
       }
       Unconfirmed(save) => complain("{save.cause.unquoted()}, so the edit may not have been saved")
       SavedMeanwhile(_) => complain("somebody else saved meanwhile, so nothing was changed")
+      CutOff(_) => {
+        advice = "renaming quotas.bak.undo to quotas.bak brings the backup back"
+        complain("a save was cut off, so nothing was changed. In the quota folder, {advice}")
+      }
       LinkedOutside(link) => complain("{link.path} is a link to a file outside its folder")
       LinkedToBackup(link) => {
         problem = "{link.quotas} is a link to the same file as {link.backup}"

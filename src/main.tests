@@ -1817,6 +1817,17 @@ test "an undo is refused just if the backup is a copy and the older one isn't" w
   })
 }
 
+test "an undo doesn't read the older backup through a link out of the folder" with scenarios {
+  with_tool(() => {
+    _ = set_up_box()
+    for name in ["quotas.bak", "quotas.bak.undo"] { write_file("box/{name}", sample_quotas) }
+    move_out_of_box("quotas.bak.undo")
+    expect_refusal("-d box --undo --all", [
+      "box/quotas.bak.undo is a link to a file outside its folder",
+    ])
+  })
+}
+
 // Gives ann and bo other limits in the backup. Going back to them begins no grace period.
 fn write_older_backup() -> Text {
   older = sample_quotas.replace("files 1000 2000", "files 900 2000")

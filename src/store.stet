@@ -32,6 +32,8 @@ pub data LinkedOutside { path: Text }
 
 pub data SavedMeanwhile {}
 
+pub data CutOff {}
+
 // A save failed without changing the quota file. The backup is as it was too, unless there's a
 // `restore_error`.
 pub data NotSaved { reason: Text, restore_error: io.Error? = none }
@@ -76,7 +78,15 @@ fn refuse_save_since(version: Version, folder: Path, quotas_text: Str) {
   }
 }
 
-fn read_backup(folder: Path) -> QuotaFile {
+// Between its backup and its replacement, a save has the older backup only as the spare.
+fn refuse_cut_off_save(folder: Path, quotas_text: Str, backup_text: Str) {
+  if backup_text != quotas_text { return }
+  refuse_outside_link(spare_path(folder), folder)
+  older = file_changes.snapshot(spare_path(folder)).bytes else return
+  if older != quotas_text.bytes { fail CutOff {} }
+}
+
+fn read_backup(folder: Path, quotas_text: Str) -> QuotaFile {
   claim if succeeds {
     last io.read_text(from, _) returned contents
       and from == backup_path(folder)
@@ -86,6 +96,7 @@ fn read_backup(folder: Path) -> QuotaFile {
   path = backup_path(folder)
   refuse_outside_link(path, folder)
   text = io.read_text(path)
+  refuse_cut_off_save(folder, quotas_text, text)
   QuotaFile.parse(text) catch problem { fail bad_file(path, problem) }
 }
 
@@ -98,7 +109,7 @@ fn state_of(folder: Path, quotas_text: Str, undoing: Version?) -> State {
       fail bad_file(quotas_path(folder), problem)
     },
     usage: usage.parse(usage_text) catch problem { fail bad_file(usage_path(folder), problem) },
-    backup: if undoing is not none { read_backup(folder) } else { none },
+    backup: if undoing is not none { read_backup(folder, quotas_text) } else { none },
   }
 }
 
