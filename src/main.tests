@@ -1828,6 +1828,21 @@ test "an undo doesn't read the older backup through a link out of the folder" wi
   })
 }
 
+test "the editor opens everyone once the lock's holder has finished writing" with scenarios {
+  with_tool(() => {
+    set_up_three(all_on_5g.lines()[0] + "\n")
+    type_in_editor(["soft   5G => soft 3G"])
+    lock = io.lock("./")
+    process = start_command("--where 'space soft = 5G'")
+    scenarios.wait(5s)
+    write_file("quotas", all_on_5g)
+    _ = take lock
+    total = "Total: chosen 3, changed 3, grace begins 3, grace ran out 0, above hard 0\n"
+    expect outcome_of(process).stdout.ends_with(total + saved)
+    expect ["ann", "bo", "cy"].all(name => line_of("user {name}").contains("space 3G 6G"))
+  })
+}
+
 // Gives ann and bo other limits in the backup. Going back to them begins no grace period.
 fn write_older_backup() -> Text {
   older = sample_quotas.replace("files 1000 2000", "files 900 2000")
