@@ -248,6 +248,9 @@ fn run(options: Options, choice: Choice, edit draft: Draft) -> Outcome {
   claim if options.dry_run or options.list { store.update never called }
   claim if options.list { editor.run_editor never called }
 
+  // Unless there's a template to read, no text is read before the lock has been waited for.
+  claim before io.read_text(_, _) { options.template is not none or io.lock returned _ }
+
   // Whatever else it does, the command never changes an account that was excepted.
   claim before State.changed_records(_, saved, _) {
     every account, _ in saved { not choice.excepted.has(account.name) }

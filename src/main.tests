@@ -1843,6 +1843,39 @@ test "the editor opens everyone once the lock's holder has finished writing" wit
   })
 }
 
+table Method   | arguments: Str {
+  by_hand      | ""
+  try_by_hand  | "--dry-run"
+  template     | "-t lower"
+  try_template | "-t lower --dry-run"
+  list         | "--list"
+}
+
+type Written = Int where 0 <= it < all_on_5g.size
+
+test "no command goes by a half-written quota file, or holds the lock in the editor" (
+  method: Method,
+  is_by_name: Bool,
+  written: Written,
+) with scenarios {
+  with_tool(() => {
+    arguments = "{method.arguments} {if is_by_name { "bo" } else { "--where 'space soft = 5G'" }}"
+    type_in_editor(["soft   5G => soft 3G", "soft   5G => soft 3G"])
+    set_up_three(all_on_5g)
+    undisturbed = run_command(arguments)
+
+    set_up_three(all_on_5g[..written])
+    lock = io.lock("./")
+    process = start_command(arguments)
+    scenarios.wait(5s)
+    write_file("quotas", all_on_5g)
+    _ = take lock
+    scenarios.wait(30s)
+    expect read_file("seen/2") == read_file("seen/1") and io.lock("./", 0s) succeeds
+    expect outcome_of(process).stdout == undisturbed.stdout and process.exit_code() == 0
+  })
+}
+
 // Gives ann and bo other limits in the backup. Going back to them begins no grace period.
 fn write_older_backup() -> Text {
   older = sample_quotas.replace("files 1000 2000", "files 900 2000")
