@@ -18,6 +18,7 @@ None.
 12. After an undo, each chosen account has the soft levels, hard levels and grace periods that the backup had for it.
 13. An undo never changes an account that I didn't choose.
 14. An undo never reverses a save that was finished after I started it.
+15. Accounts are never chosen from, or shown from, a quota file that the lock's holder is still writing.
 
 ## Other rules
 - Being exactly at a level isn't being over it. A level of 0 allows nothing.
@@ -56,7 +57,7 @@ None.
 - In a test, `used` may be compared with `unlimited`, but `grace` may not. A percentage may be above 100, and any percentage of a soft level of 0 is 0. A `#` doesn't begin a comment.
 - Grace has run out from the very moment that it ends. `expired` needs the excess and the grace to be of the same resource.
 - With the editor, the total's "chosen" counts the accounts that were opened, even if their blocks were deleted.
-- A dry run and a list wait for a save that's under way, and hold nobody up once they've read the files.
+- The editor, a dry run and a list wait for a save that's under way, and hold nobody up once they've read the files.
 - A dry run gives every refusal, including that of a link to the backup. It doesn't foresee a write that would fail, as on a full disk, without permission, or with a folder in the backup's place.
 - A dry run keeps the editor's text unless it says `No changes.`, and exits with 1 if it can't.
 - A dry run with the editor is refused before that opens if the quota folder is also the temporary folder, and asks for another `TMPDIR`. A temporary folder that's somewhere below the quota folder is used as usual.

@@ -19,13 +19,7 @@ import ./undo
 
 // Apart from the editor's temporary files, everything is written by the function that backs up
 // first.
-claim never uses files except [
-  files.read,
-  store.load_between_saves,
-  store.update,
-  editor.run_editor,
-  Draft.keep,
-]
+claim never uses files except [files.read, store.load, store.update, editor.run_editor, Draft.keep]
 
 // Whatever is written, an account's grace starts only change if `usage` has a line for it.
 claim before QuotaFile.text_with(_, records) {
@@ -238,7 +232,7 @@ fn edit_by_hand(job: Job, edit draft: Draft) -> Outcome {
 }
 
 fn list_names(choice: Choice, folder: Path) {
-  state = store.load_between_saves(folder)
+  state = store.load(folder)
   names = choice.accounts(state, Clock.now()).map(account => "{account.name}\n")
   io.write_stdout(names.join("")) catch io.Error { reason: :closed, .. } {}  // As after `| head`.
 }

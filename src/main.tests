@@ -509,11 +509,18 @@ test "if the text can't be kept, the message says why" with scenarios {
   })
 }
 
+// Starts the command, and takes the lock a second later.
+fn lock_once_editor_opens(arguments: Str) -> (scenarios.HostProcess, io.Lock) {
+  process = start_command(arguments)
+  scenarios.wait(1s)
+  expect read_file("seen/1") is not none
+  (process, io.lock("./", 0s))
+}
+
 test "Ctrl-C while waiting for the lock keeps the text" with scenarios {
   with_tool(() => {
     type_in_editor(["soft   5G => soft 3G"])
-    _lock = io.lock("./")
-    process = start_command("ann")
+    (process, _lock) = lock_once_editor_opens("ann")
     scenarios.wait(2m)
     process.signal(:int)
     expect process.wait_for_exit(1h) == 130 and process.stderr().contains("nothing was changed")
@@ -526,11 +533,10 @@ test "whenever a signal stops the command, what was typed is saved or kept" with
   set_time_limit(120s)
   with_tool(() => {
     type_in_editor(["soft   5G => soft 7G", "hard   6G => hard 8G"])
-    lock = io.lock("./")
-    process = start_command("ann")
+    (process, lock) = lock_once_editor_opens("ann")
 
     // The steps cover the reopened editor, the wait for the lock, and each part of a slow save.
-    scenarios.wait(119s)
+    scenarios.wait(118s)
     scenarios.set_disk_fault(:slow(200ms), optional: true)
     steps = each(0..=40)
     scenarios.wait(100ms * min(steps, 20))
@@ -1229,8 +1235,7 @@ test "a dry run with the editor goes by the files once that has closed" with sce
 test "a dry run fails if it can't keep the text" with scenarios {
   with_tool(() => {
     type_in_editor(["soft   5G => soft 4.5G"])
-    lock = io.lock("./")
-    process = start_command("--dry-run ann")
+    (process, lock) = lock_once_editor_opens("--dry-run ann")
     scenarios.wait(2m)
     scenarios.set_disk_fault(:full)
     _ = take lock

@@ -113,20 +113,16 @@ fn state_of(folder: Path, quotas_text: Str, undoing: Version?) -> State {
   }
 }
 
+// Waits for any save that's under way. The lock is released once the files are read, so that an
+// open editor or a slow reader of the output holds nobody up.
 pub fn load(folder: Path, undoing: Version? = none) -> State {
-  refuse_outside_links(folder)
-  state_of(folder, io.read_text(quotas_path(folder)), undoing)
-}
-
-// Waits for any save that's under way. The lock is released once the files are read, so that a slow
-// reader of the output holds nobody up.
-pub fn load_between_saves(folder: Path, undoing: Version? = none) -> State {
   // Locking the folder itself creates nothing.
   claim never uses files except [files.read, io.lock]
   claim before io.lock(locked, _, _) { locked == lock_path(folder) }
 
   _lock = io.lock(lock_path(folder), shared: true) catch e { fail not_saved(e) }
-  load(folder, undoing)
+  refuse_outside_links(folder)
+  state_of(folder, io.read_text(quotas_path(folder)), undoing)
 }
 
 // A save follows a symbolic link, so one that leads to `backup` would overwrite it. A hard link
@@ -341,7 +337,7 @@ fn rehearse<E>(
   decide: fn(State) -> Wanted fails E,
   undoing: Version? = none,
 ) -> Bool {
-  state = load_between_saves(folder, undoing)
+  state = load(folder, undoing)
   if not state.is_changed_by(decide(state)) { return false }
   refuse_links_to_backup(folder) catch io.Error(e) { fail not_saved(e) }
   true
