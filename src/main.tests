@@ -938,6 +938,38 @@ test "options that don't go together are refused before any file is read" with s
   })
 }
 
+const repeat_except = "Repeat --except for each name to leave out, or put the names first"
+
+test "a name straight after --except NAME is a wrong command line" with scenarios {
+  with_tool(() => {
+    set_up_three(all_on_5g)
+    outcome = run_command("--where 'space soft = 5G' -t lower --except bo cy")
+    expect read_file("quotas") == all_on_5g
+    expect outcome.exit_code == 2
+      and outcome.stdout == ""
+      and outcome.stderr.contains(repeat_except)
+    expect_wrong_command_line("--list ann --except=bo cy", repeat_except)
+    expect_wrong_command_line("--all --except bo cy", repeat_except)
+  })
+}
+
+test "--except can be repeated, and names can follow --" with scenarios {
+  with_tool(() => {
+    set_up_three(all_on_5g)
+    expect run_command("--list ann --except bo -- bo cy") == CommandResult { stdout: "ann\ncy\n" }
+    expect run_command("--where 'space soft = 5G' -t lower --except bo --except cy")
+      == CommandResult {
+        stdout: """
+          user ann
+            space soft: 5G -> 3G
+            space: 4G in use, so grace begins now, and lasts 7d
+          Total: chosen 1, changed 1, grace begins 1, grace ran out 0, above hard 0
+          {saved}
+          """,
+      }
+  })
+}
+
 test "a bad test is quoted before any file is read" with scenarios {
   with_tool(() => {
     expect_wrong_command_line(
