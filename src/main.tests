@@ -970,6 +970,60 @@ test "--except can be repeated, and names can follow --" with scenarios {
   })
 }
 
+// Some of these look a little like options.
+const odd_names: List<Text> = ["ann", "bo", "-", "-3", "+x"]
+
+type Piece = name(Small) | except(Small, is_joined: Bool) | flag | option_and_value
+type Pieces = List<Piece> where it.size <= 6
+
+test "wherever the names and exceptions come, the choice is the one that they seem to make" (
+  pieces: Pieces,
+  after_dashes: List<Small>,
+) with scenarios {
+  with_tool(() => {
+    write_file("quotas", "")
+    write_file("usage", odd_names.map(name => "user {name} 0 0\n").join(""))
+    var arguments = "--list --where 'space used = 0'", is_ambiguous = false
+    var named = List<Text>(), spared = List<Text>()
+    for index, piece in pieces {
+      match piece {
+        :name(at) => {
+          arguments.add(" {odd_names[at]}")
+          named.push_unique(odd_names[at])
+          if index > 0 and pieces[index - 1] is :except(_, _) { is_ambiguous = true }
+        }
+        :except(at, is_joined) => {
+          arguments.add(" --except{if is_joined { "=" } else { " " }}{odd_names[at]}")
+          spared.push(odd_names[at])
+        }
+        :flag => arguments.add(" --list")
+        :option_and_value => arguments.add(" -d .")
+      }
+    }
+
+    if not after_dashes.is_empty() { arguments.add(" --") }
+    for at in after_dashes {
+      arguments.add(" {odd_names[at]}")
+      named.push_unique(odd_names[at])
+    }
+
+    if is_ambiguous {
+      expect_wrong_command_line(arguments, repeat_except)
+    } else {
+      if named.is_empty() { named = odd_names }
+      stdout = named.filter(name => not spared.has(name)).map(name => "{name}\n").join("")
+      expect run_command(arguments) == CommandResult { stdout }
+    }
+  })
+}
+
+test "after --, even --except is a name" with scenarios {
+  with_tool(() => {
+    expect run_command("--list --new -- --except bo cy --except=bo ann")
+      == CommandResult { stdout: "--except\nbo\ncy\n--except=bo\nann\n" }
+  })
+}
+
 test "a bad test is quoted before any file is read" with scenarios {
   with_tool(() => {
     expect_wrong_command_line(
