@@ -70,6 +70,44 @@ Options is cli.Cli {
   template as "-t --template FILE"
 }
 
+data Operand { word: Text }
+
+Operand is cli.Cli { word as "WORD" }
+
+// A dash doesn't always make an option, as in -3, so it's the parser that decides.
+fn is_operand(word: Str) -> Bool {
+  _ = cli.parse<Operand>("editquota", [word]) catch _ { return false }
+  true
+}
+
+// In `--except bo cy`, cy seems to be spared, but would be the only one who's chosen.
+fn refuse_name_after_except(arguments: [Setting]) {
+  for index, argument in arguments {
+    if argument == "--" { return }
+    next = match arguments[index + 1..] {
+      [name, next, ..] if argument == "--except" and is_operand(name) => next
+      [next, ..] if argument.starts_with("--except=") => next
+      else => continue
+    }
+
+    if is_operand(next) {
+      advice = "Repeat --except for each name to leave out, or put the names first"
+      message = "\"{next}\" can't come straight after --except NAME. {advice}"
+      fail cli.invalid("editquota", system.unquoted_line(message))
+    }
+  }
+}
+
+fn read_options() -> Options {
+  options = cli.read<Options>("editquota") catch e {
+    refuse_name_after_except(Env.args())  // That may be why it failed, as it does with --all.
+    fail e
+  }
+
+  refuse_name_after_except(Env.args())
+  options
+}
+
 fn read_test(text: Str) -> Condition {
   Condition.read(text) catch bad {
     fail cli.invalid("editquota", system.unquoted_line("bad test \"{text}\": {bad.message}"))
@@ -359,7 +397,7 @@ fn run_and_report(options: Options, choice: Choice) -> u8 {
 }
 
 fn main() -> u8 {
-  options = cli.read<Options>("editquota") catch e { return cli.report(e) }
+  options = read_options() catch e { return cli.report(e) }
   choice = options.choice() catch e { return cli.report(e) }
 
   // A signal makes the run fail like any other, so that the text is kept.
