@@ -4,22 +4,31 @@
 set -eu
 unset VISUAL
 top=$(cd -P "$(mktemp -d /var/tmp/editquota.XXXXXX)" && pwd)
-trap 'rm -rf "$top"' EXIT
+in_tmp=$(mktemp -d /tmp/editquota.XXXXXX)
+trap 'rm -rf "$top" "$in_tmp"' EXIT
 cd "$top"
 export TMPDIR="$top/scratch"
 
 mkdir box home other scratch
 printf 'user %s space 5G 6G 7d - files 1000 2000 7d -\n' ann bo cy > original
+sed '/ann/s/5G/3G/' original > lowered
 printf 'user %s 4G 800\n' ann bo cy > box/usage
 echo 'space soft 3G' > other/lower
-ln -s ../box home/via
-ln -s ../other/lower home/students
+for holder in home other scratch "$in_tmp"; do
+  ln -s "$top/box" "$holder/via"
+  ln -s "$top/other/lower" "$holder/students"
+done
+ln -s ../other/lower box/students
+ln -s .. home/up
+ln -s ../home/via other/hop
+ln -s . box/self
 export EDITOR="touch '$top/opened'; sed -i 's/soft   5G/soft 3G/'"
 
 # Runs the program from the folder $1, with any further arguments, and with everyone on 5G.
 run() {
   rm -f opened
   cp original box/quotas
+  cp lowered box/quotas.bak
   command="$*"
   code=0
   (cd "$1" && shift && "$PROGRAM" "$@") > out 2> err || code=$?
@@ -37,6 +46,53 @@ expect_save() {
   [ "$code" = 0 ] && [ ! -s err ] && grep -q '^user ann  space 3G' box/quotas || fail
 }
 
+expect_preview() {
+  run "$@" --dry-run ann
+  [ "$code" = 0 ] && ! grep -qv '^editquota: your text is in ' err && grep -q '5G -> 3G' out &&
+    cmp -s original box/quotas || fail
+}
+
+expect_advice() {
+  run "$@" ann
+  advice="editquota: can't save through a link that leads out of the current or a temporary folder"
+  [ "$code" = 1 ] && [ ! -s out ] && [ ! -e opened ] && cmp -s original box/quotas &&
+    cmp -s lowered box/quotas.bak &&
+    [ "$(cat err)" = "$advice, so nothing was changed. Use --dir $top/box" ] || fail
+}
+
+# From the folder $2, with --dir $3, all that only reads has to work, and $1 checks each save.
+try_folder() {
+  expect_list "$2" --dir "$3"
+  for method in '' "--template=$top/other/lower" --undo; do
+    expect_preview "$2" --dir "$3" $method
+    "$1" "$2" --dir "$3" $method
+  done
+}
+
 expect_list home --dir via
 expect_save home --dir "$top/box" --template students
 expect_save / --dir "$top/box"
+
+for from in home other box scratch "$in_tmp" . / /usr; do
+  for holder in "$top/home" "$top/box" "$top/scratch" "$in_tmp"; do
+    expect_save "$from" --dir "$top/box" --template "$holder/students"
+  done
+
+  for dir in "$top/box" "$top/box/self" "$top/home/via" "$top/home/up/box" "$top/other/via" \
+    "$top/other/hop" "$top/scratch/via" "$in_tmp/via"; do
+    # A link can be saved through if the current folder holds both it and the quota folder, or if
+    # it's in neither the current folder nor a temporary one.
+    case "$from $dir" in
+      "/ "* | ". $top/"*) check=expect_save ;;
+      "home $top/home/"* | "home "*/hop | "other $top/other/"*) check=expect_advice ;;
+      *" $top/scratch/via" | *" $in_tmp/via") check=expect_advice ;;
+      *) check=expect_save ;;
+    esac
+
+    try_folder "$check" "$from" "$dir"
+  done
+done
+
+for dir in via ./via/ up/box via/../box ../other/hop; do try_folder expect_advice home "$dir"; done
+try_folder expect_save home ../other/via
+try_folder expect_save . home/via
