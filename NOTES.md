@@ -48,7 +48,8 @@ None.
 - After a crash, the backup is the older one or the new one. The next save removes any working files, even if it then fails.
 - If a failing disk won't even let the older backup be renamed back, the message says so, and it stays in `quotas.bak.undo` until the next save.
 - Both files have to exist, and be UTF-8. A byte-order mark at the start of a line is skipped, and stays in `quotas`. A bad or repeated line in either stops the command, with its line number.
-- `quotas` and `usage` may be symbolic links, but only to files inside their folder, which may itself be reached by a link. One that leads outside is refused, even if nothing is there, before any editor opens and again at the save. A link that only gets back inside by way of an outside link may be refused too, unless that link is to the folder or one above it. If the outside file has the name of one inside, the runtime may print a line of its own before the refusal.
+- `quotas` and `usage` may be symbolic links, but only to files inside their folder, which may itself be reached by a link. One that leads outside is refused, even if nothing is there, before any editor opens and again at the save. One that only gets back inside by way of an outside link is refused too, unless that link is to the folder or one above it, and `--dir` could save through it.
+- Apart from an undo, a save replaces a backup that links out of the folder, and doesn't read it. But if no hard link can be made to that backup, the save is refused.
 - A save is refused if `quotas` is a link to the same file as the backup, or as a working file.
 - Without `--new`, a name that's in neither file is refused, even if it would fail a test, and also with `--list`.
 - `--except` names a user, or a group with `--group`. One that's in neither file is refused, even with `--new` or `--list`. One that wouldn't have been chosen anyway is accepted.
@@ -58,7 +59,7 @@ None.
 - Grace has run out from the very moment that it ends. `expired` needs the excess and the grace to be of the same resource.
 - With the editor, the total's "chosen" counts the accounts that were opened, even if their blocks were deleted.
 - The editor, a dry run and a list wait for a save that's under way, and hold nobody up once they've read the files.
-- A dry run gives every refusal, including that of a link to the backup. It doesn't foresee a write that would fail, as on a full disk, without permission, or with a folder in the backup's place.
+- A dry run gives every refusal, including that of a link to the backup. It doesn't foresee a write that would fail, as on a full disk, without permission, with a folder in the backup's place, or through a link that `--dir` can't save through.
 - A dry run keeps the editor's text unless it says `No changes.`, and exits with 1 if it can't.
 - A dry run with the editor is refused before that opens if the quota folder is also the temporary folder, and asks for another `TMPDIR`. A temporary folder that's somewhere below the quota folder is used as usual.
 - A list ends quietly if its reader stops early, as `head` does.

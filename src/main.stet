@@ -3,6 +3,7 @@ import exec { ExitStatus }
 import io
 import sockets
 import system
+import user
 import ./accounts { Account, Name }
 import ./changes { State, Wanted }
 import ./choice { Choice, Unknown, UnknownExcepted }
@@ -11,7 +12,7 @@ import ./editor { Draft, Stopped }
 import ./lines { Problems }
 import ./quota_file { QuotaFile }
 import ./store {
-  BadFile, CutOff, LinkedOutside, LinkedToBackup, NotSaved, SavedMeanwhile, Unconfirmed,
+  BadFile, BehindLink, CutOff, LinkedOutside, LinkedToBackup, NotSaved, SavedMeanwhile, Unconfirmed,
 }
 import ./summary
 import ./template
@@ -20,6 +21,9 @@ import ./undo
 // Apart from the editor's temporary files, everything is written by the function that backs up
 // first.
 claim never uses files except [files.read, store.load, store.update, editor.run_editor, Draft.keep]
+
+// package.stet has to allow any program, but only the editor is run.
+claim never uses programs except [user.any_editor]
 
 // Whatever is written, an account's grace starts only change if `usage` has a line for it.
 claim before QuotaFile.text_with(_, records) {
@@ -281,7 +285,9 @@ fn run(options: Options, choice: Choice, edit draft: Draft) -> Outcome {
   claim if options.list { editor.run_editor never called }
 
   // Unless there's a template to read, no text is read before the lock has been waited for.
-  claim before io.read_text(_, _) { options.template is not none or io.lock returned _ }
+  claim before io.read_text(_, _) {
+    options.template is not none or io.lock returned _ or io.Folder.lock returned _
+  }
 
   // Whatever else it does, the command never changes an account that was excepted.
   claim before State.changed_records(_, saved, _) {
@@ -289,6 +295,7 @@ fn run(options: Options, choice: Choice, edit draft: Draft) -> Outcome {
   }
 
   folder = options.dir?.path() else "."
+  if not options.list and not options.dry_run { store.refuse_folder_behind_link(folder) }
   job = Job { choice, folder, is_dry_run: options.dry_run }
   outcome: Outcome = if options.list {
     list_names(choice, folder)
@@ -366,6 +373,11 @@ fn run_and_report(options: Options, choice: Choice) -> u8 {
       CutOff(_) => {
         advice = "renaming quotas.bak.undo to quotas.bak brings the backup back"
         complain("a save was cut off, so nothing was changed. In the quota folder, {advice}")
+      }
+      BehindLink(folder) => {
+        problem =
+          "can't save through a link in the current folder, a temporary one or the quota folder"
+        complain("{problem}, so nothing was changed. Use --dir {folder.real_path}")
       }
       LinkedOutside(link) => complain("{link.path} is a link to a file outside its folder")
       LinkedToBackup(link) => {

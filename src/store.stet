@@ -30,6 +30,8 @@ pub data LinkedToBackup { quotas: Text, backup: Text }
 
 pub data LinkedOutside { path: Text }
 
+pub data BehindLink { real_path: Text }
+
 pub data SavedMeanwhile {}
 
 pub data CutOff {}
@@ -54,6 +56,11 @@ fn refuse_outside_link(path: Path, folder: Path) {
 
 fn refuse_outside_links(folder: Path) {
   for path in [quotas_path(folder), usage_path(folder)] { refuse_outside_link(path, folder) }
+}
+
+// The runtime would only refuse at the save, and its advice would be to change package.stet.
+pub fn refuse_folder_behind_link(folder: Path) {
+  if links.blocks_writing(folder) { fail BehindLink { real_path: io.real_path(folder) } }
 }
 
 // The quota file at one moment. The bytes alone would miss two saves that cancel out, and the stat
@@ -117,10 +124,13 @@ fn state_of(folder: Path, quotas_text: Str, undoing: Version?) -> State {
 // open editor or a slow reader of the output holds nobody up.
 pub fn load(folder: Path, undoing: Version? = none) -> State {
   // Locking the folder itself creates nothing.
-  claim never uses files except [files.read, io.lock]
-  claim before io.lock(locked, _, _) { locked == lock_path(folder) }
+  claim never uses files except [files.read, io.Folder.lock]
+  claim before io.Folder.lock(_, _, _) {
+    last io.Folder.open_to_read(path) returned _ and path == lock_path(folder)
+  }
 
-  _lock = io.lock(lock_path(folder), shared: true) catch e { fail not_saved(e) }
+  // `io.lock` would need package.stet's leave to write there.
+  _lock = io.Folder.open_to_read(lock_path(folder)).lock(shared: true) catch e { fail not_saved(e) }
   refuse_outside_links(folder)
   state_of(folder, io.read_text(quotas_path(folder)), undoing)
 }
@@ -165,6 +175,7 @@ fn keep_spare(folder: Path) {
   (backup, spare) = (backup_path(folder), spare_path(folder))
   io.remove(spare, durable: false)  // A crash may have left one.
   file_details.make_hard_link(backup, spare) catch _ {
+    refuse_outside_link(backup, folder)
     io.stage(backup, io.read(backup), at: spare)
   }
 }

@@ -117,6 +117,14 @@ test "a quota file that's a link to its backup isn't replaced" {
   expect quotas() == sample_quotas
 }
 
+test "where the backup has to be copied, it isn't read through a link out of the folder" {
+  io.save("secret", "not a quota file")
+  file_details.make_symlink_below(io.Folder.open_to_edit("."), "box/quotas.bak", "../secret")
+  Fs.supports_links = false
+  expect update("box", lowered_for_ann) fails LinkedOutside { path: "box/quotas.bak" }
+  expect quotas() == sample_quotas and io.list_names("box") == ["quotas", "quotas.bak", "usage"]
+}
+
 test "however the folder's names are linked, the old quota file is never lost" {
   names: List<Text> = ["quotas", "quotas.bak", each("quotas.bak.new", "quotas.bak.undo"), "other"]
   real = each(names)

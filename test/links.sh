@@ -21,7 +21,7 @@ set_up() {
   mkdir -p box/sub box2 other scratch
   cp quotas.sample box/quotas
   cp usage.sample box/usage
-  for file in box/real box/sub/real box2/far "other/$name" scratch/far; do
+  for file in box/real box/sub/real box2/far "other/$name" other/real scratch/far; do
     cp "$name.sample" "$file"
   done
   ln -s box via
@@ -29,6 +29,7 @@ set_up() {
   ln -s sub box/inner_door
   ln -s "../other/$name" box/hop
   ln -s real box/inner_hop
+  ln -s ../box/real other/back
   ln -sfn "$target" "box/$name"
 }
 
@@ -47,14 +48,6 @@ expect_refusal() {
   edit "$@"
   [ "$code" = 1 ] && [ ! -s out ] && [ ! -e opened ] && [ "$(listing)" = "$before" ] &&
     [ "$(cat err)" = "editquota: $2/$name is a link to a file outside its folder" ] || fail "$@"
-}
-
-expect_namesake_refusal() {
-  before=$(listing)
-  edit "$@"
-  [ "$code" = 1 ] && [ ! -s out ] && [ ! -e opened ] && [ "$(listing)" = "$before" ] &&
-    [ "$(tail -n 1 err)" = "editquota: $2/$name is a link to a file outside its folder" ] ||
-    fail "$@"
 }
 
 expect_save() {
@@ -76,7 +69,7 @@ from_everywhere() {
 for name in quotas usage; do
   for target in "../other/$name" "$top/other/$name" ../box2/far "$TMPDIR/far" "door/$name" hop \
     "sub/../../other/$name" door/../box2/far .. ../other/missing /nowhere/missing "/nowhere/$name" \
-    /etc/passwd /dev/null; do
+    /etc/passwd /dev/null ../other/real ../other/back; do
     from_everywhere expect_refusal
   done
 
@@ -84,12 +77,6 @@ for name in quotas usage; do
     ../via/real "$top/via/sub/real" "$top/via/inner_hop"; do
     from_everywhere expect_save
   done
-
-  # An outside file with the name of one inside is refused too, though the runtime may speak first.
-  target=../other/real
-  set_up
-  cp box/real other/real
-  from_everywhere expect_namesake_refusal
 
   # A link that's made while the editor is open is refused at the save, and the text is kept.
   target=real

@@ -54,10 +54,10 @@ expect_preview() {
 
 expect_advice() {
   run "$@" ann
-  advice="editquota: can't save through a link that leads out of the current or a temporary folder"
+  problem="can't save through a link in the current folder, a temporary one or the quota folder"
   [ "$code" = 1 ] && [ ! -s out ] && [ ! -e opened ] && cmp -s original box/quotas &&
     cmp -s lowered box/quotas.bak &&
-    [ "$(cat err)" = "$advice, so nothing was changed. Use --dir $top/box" ] || fail
+    [ "$(cat err)" = "editquota: $problem, so nothing was changed. Use --dir $top/box" ] || fail
 }
 
 # From the folder $2, with --dir $3, all that only reads has to work, and $1 checks each save.
@@ -81,11 +81,11 @@ for from in home other box scratch "$in_tmp" . / /usr; do
   for dir in "$top/box" "$top/box/self" "$top/home/via" "$top/home/up/box" "$top/other/via" \
     "$top/other/hop" "$top/scratch/via" "$in_tmp/via"; do
     # A link can be saved through if the current folder holds both it and the quota folder, or if
-    # it's in neither the current folder nor a temporary one.
+    # it's in none of the folders that the program may edit.
     case "$from $dir" in
-      "/ "* | ". $top/"*) check=expect_save ;;
+      "/ "* | ". $top/"* | "box "*/self) check=expect_save ;;
       "home $top/home/"* | "home "*/hop | "other $top/other/"*) check=expect_advice ;;
-      *" $top/scratch/via" | *" $in_tmp/via") check=expect_advice ;;
+      */self | *" $top/scratch/via" | *" $in_tmp/via") check=expect_advice ;;
       *) check=expect_save ;;
     esac
 
@@ -96,3 +96,14 @@ done
 for dir in via ./via/ up/box via/../box ../other/hop; do try_folder expect_advice home "$dir"; done
 try_folder expect_save home ../other/via
 try_folder expect_save . home/via
+
+# A temporary folder that isn't one holds no link.
+(TMPDIR=$top/original/tmp && expect_save home --dir ../other/via --undo)
+
+# If it's the quota file's own link that can't be saved through, that's refused before any editor.
+mv box/quotas box/real
+ln -s ../home/via/real box/quotas
+expect_save other --dir ../box
+run home --dir ../box ann
+[ "$code" = 1 ] && [ ! -e opened ] &&
+  [ "$(cat err)" = 'editquota: ../box/quotas is a link to a file outside its folder' ] || fail
