@@ -1,5 +1,6 @@
 import cli
 import exec { ExitStatus }
+import file_changes { Snapshot }
 import io
 import sockets
 import system
@@ -221,6 +222,15 @@ fn apply_backup(job: Job) -> Outcome {
           compared.get(account) is some(limits) and undo.is_as_in(backup, account, limits)
         }
       }
+  }
+
+  // The quota file is looked at once, before any wait, and only those contents are saved over.
+  claim store.current_version.calls.size <= 1
+  claim before store.current_version(_) { io.lock never called and io.Folder.lock never called }
+  claim before Snapshot.replace_if_unchanged(replaced, _, _, _) {
+    last store.current_version(folder) returned first
+      and folder == job.folder
+      and replaced.bytes == first.bytes
   }
 
   // After a wait for the lock, the backup may be that of somebody else's save.

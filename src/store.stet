@@ -109,6 +109,8 @@ fn read_backup(folder: Path, quotas_text: Str) -> QuotaFile {
 
 // `undoing` is the version that an undo started from, and is none for any other edit.
 fn state_of(folder: Path, quotas_text: Str, undoing: Version?) -> State {
+  claim if succeeds and undoing is some(version) { version.bytes == quotas_text.bytes }
+
   if undoing is some(version) { refuse_save_since(version, folder, quotas_text) }
   usage_text = io.read_text(usage_path(folder))
   State {
@@ -280,6 +282,11 @@ pub fn update<E>(
       and last QuotaFile.text_with(_, records) returned text
       and identical(records, changed)
       and written == text
+  }
+
+  // An undo only replaces the contents that it started from.
+  claim before Snapshot.replace_if_unchanged(seen, _, _, _) {
+    if undoing is some(version) { seen.bytes == version.bytes }
   }
 
   // Every file is read after any other run has finished saving.
