@@ -1,7 +1,7 @@
 # Notes
 
 ## Open questions
-None.
+- **Should `--dir` always be needed, so that a link in the current folder can be saved through?** The runtime distrusts that link because the current folder may be written, which it has to be while it's the default quota folder. So today such a save is refused, with the real path to use.
 
 ## Rules that must always hold
 1. No limit has its hard level below its soft level.
@@ -12,7 +12,7 @@ None.
 6. An edit is saved whole or not at all, and never undoes what somebody else saved meanwhile.
 7. My grace start is never cleared or replaced unless `usage` has a line for me.
 8. A save that can't write the new file leaves the quota file and its backup as they were.
-9. A template or an undo never changes an account that's excepted, or one that fails a test on the files as they are at the save.
+9. A template or an undo never changes an account that's excepted, or one that fails a test on the files as the save reads them, once it has the lock.
 10. A dry run or a list changes nothing in the folder, the backup included.
 11. On the same files at the same time, a dry run shows exactly the changes that the real run makes.
 12. After an undo, each chosen account has the soft levels, hard levels and grace periods that the backup had for it.
@@ -21,6 +21,7 @@ None.
 15. Accounts are never chosen from, or shown from, a quota file that the lock's holder is still writing.
 
 ## Other rules
+- "At the save" means when a save reads the files, once it has the lock and before its summary. A `usage` that's replaced after that isn't noticed.
 - Being exactly at a level isn't being over it. A level of 0 allows nothing.
 - `unlimited` is above every number, so an unlimited soft level needs an unlimited hard one.
 - A hard level may be set below what an account already keeps.
@@ -41,14 +42,14 @@ None.
 - A changed line of `quotas` keeps its place and its comment. If nothing changes, the backup isn't replaced either.
 - Closing the reopened editor without a change gives up. So does an editor that exits with an error.
 - If somebody else changes an account's limits while you're editing that account, and you change them to something else, your whole edit is refused.
-- When an edit isn't saved, the text is kept in a private temporary file, which the message names. That includes an edit that's stopped by Ctrl-C, a hang-up or a plain `kill`. If that file can't be written, the message says why, and the text is lost.
-- While the editor is open, Ctrl-C is left to it. At other times, a signal gives the command 5 seconds to keep the text, and a second Ctrl-C ends it at once.
+- When an edit isn't saved, the text is kept in a private temporary file, which the message names. That includes an edit that's stopped by Ctrl-C, a hang-up or a plain `kill`. If that file can't be written, the message says why, and the text is lost, since the editor's own file is gone by then. It's also lost, with no message, if a signal comes while both output streams are waiting for a reader.
+- While the editor is open, Ctrl-C is left to it. At other times, a signal gives the command 5 seconds to keep the text, and a second Ctrl-C ends it at once, as a crash would.
 - The summary asks for no confirmation. If it can't be printed, nothing is saved.
-- When a save fails with `quotas` unchanged, the message includes "nothing was changed", after any summary, and no working file stays in the folder. If it fails once `quotas` may have been replaced, the message says that the edit may not have been saved, and the backup has the old file.
+- When a save fails with `quotas` unchanged, the message includes "nothing was changed", after any summary, and no working file stays in the folder, unless the disk won't remove it. If it fails once `quotas` may have been replaced, the message says that the edit may not have been saved, and the backup has the old file.
 - After a crash, the backup is the older one or the new one. The next save removes any working files, even if it then fails.
 - If a failing disk won't even let the older backup be renamed back, the message says so, and it stays in `quotas.bak.undo` until the next save.
 - Both files have to exist, and be UTF-8. A byte-order mark at the start of a line is skipped, and stays in `quotas`. A bad or repeated line in either stops the command, with its line number.
-- `quotas` and `usage` may be symbolic links, but only to files inside their folder, which may itself be reached by a link. One that leads outside is refused, even if nothing is there, before any editor opens and again at the save. One that only gets back inside by way of an outside link is refused too, unless that link is to the folder or one above it, and `--dir` could save through it.
+- `quotas` and `usage` may be symbolic links, but only to files inside their folder, which may itself be reached by a link. One that leads outside is refused, even if nothing is there, before any editor opens and again at the save, but not if it's swapped in after that. One that only gets back inside by way of an outside link is refused too, unless that link is to the folder or one above it, and `--dir` could save through it.
 - Apart from an undo, a save replaces a backup that links out of the folder, and doesn't read it. But if no hard link can be made to that backup, the save is refused.
 - A save is refused if `quotas` is a link to the same file as the backup, or as a working file.
 - Without `--new`, a name that's in neither file is refused, even if it would fail a test, and also with `--list`.
@@ -60,10 +61,10 @@ None.
 - With the editor, the total's "chosen" counts the accounts that were opened, even if their blocks were deleted.
 - The editor, a dry run and a list wait for a save that's under way, and hold nobody up once they've read the files.
 - A dry run gives every refusal, including that of a link to the backup. It doesn't foresee a write that would fail, as on a full disk, without permission, with a folder in the backup's place, or through a link that `--dir` can't save through.
-- A dry run keeps the editor's text unless it says `No changes.`, and exits with 1 if it can't.
+- A dry run keeps the editor's text unless it says `No changes.`, within the limits above, and exits with 1 if it can't write that file.
 - A dry run with the editor is refused before that opens if the quota folder is also the temporary folder, and asks for another `TMPDIR`. A temporary folder that's somewhere below the quota folder is used as usual.
 - A list ends quietly if its reader stops early, as `head` does.
-- An undo takes only limits from the backup. Grace starts are begun, kept or cleared as in any edit, and comments and spelling aren't brought back.
+- An undo takes only limits from the backup. Grace starts are begun, kept or cleared as in any edit, and comments and spelling aren't brought back. So someone whose grace began with the wrong edit keeps that start if they're still over, and it may have run out.
 - An undo goes back to the backup whoever changed `quotas` before the undo started, so it also reverses a change of limits that was made there by hand.
 - For rule 14, an undo starts when it first looks at `quotas`, just after reading its command line, and a save is finished once it has replaced `quotas`, even if it still holds the lock.
 - Any write to `quotas` during an undo's wait refuses it, even one that leaves the same bytes, or a `touch`. A change to `usage`, to the backup or to permissions doesn't.
