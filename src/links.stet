@@ -42,10 +42,8 @@ fn route_of(start: Str, names: [Text]) -> Route {
 
 // A place that can't be reached, such as a current folder that has been removed, holds nothing.
 fn holds(place: Path, path: Path) -> Bool {
-  io.is_within(path, place) catch io.Error {
-    reason: :missing | :denied | :not_folder | :invalid,
-    ..,
-  } {
+  io.is_within(path, place) catch e {
+    if e.reason is not :missing | :denied | :not_folder | :invalid { fail e }
     false
   }
 }
