@@ -2,6 +2,7 @@
 import exec { Script }
 import file_details
 import io
+import sim
 import tasks
 import time
 import unix
@@ -2099,5 +2100,65 @@ test "an undo and its dry run agree with a model of the rules" (
       stderr = unmeasured.map(name => "editquota: {no_usage_message("user {name}")}\n").join("")
       expect real == CommandResult { exit_code: 1, stderr }
     }
+  })
+}
+
+const ann_on_6g = all_on_5g.replace("ann space 5G", "ann space 6G")
+const ann_on_1k = all_on_5g.replace("ann space 5G", "ann space 1K")
+
+// Puts a link in the place of whatever has this name.
+fn swap_in_link(path: Str, target: Str) {
+  here = io.Folder.open_to_edit(".")
+  here.remove_tree(path)
+  file_details.make_symlink_below(here, path, target)
+}
+
+// Runs the command, and calls `meddle` just before its nth file operation, if it gets that far.
+fn run_with_meddling(arguments: Str, n: Int, meddle: concurrent fn()) -> (CommandResult, Bool) {
+  (outcome, meddled) = sim.pause_at_file_operation(
+    n,
+    1m,
+    () => run_command(arguments),
+    _ => {
+      meddle()
+      true
+    },
+  )
+
+  (outcome, meddled is not none)
+}
+
+test "an undo doesn't save the limits of an outside file that's swapped in" with scenarios {
+  with_tool(() => {
+    _ = set_up_box()
+    write_file("box/quotas", all_on_5g)
+    write_file("box/quotas.bak", ann_on_6g)
+    write_file("secret", ann_on_1k)
+    (outcome, _) = run_with_meddling("-d box --undo ann", each(1..=60), () => {
+      swap_in_link("box/quotas.bak", "../secret")
+    })
+
+    if outcome.exit_code == 0 {
+      expect read_file("box/quotas") is some(quotas) and quotas.starts_with("user ann  space 6G")
+    } else {
+      stderr = "editquota: box/quotas.bak is a link to a file outside its folder\n"
+      expect outcome == CommandResult { exit_code: 1, stderr }
+      expect read_file("box/quotas") == all_on_5g
+    }
+  })
+}
+
+test "a list doesn't print the names in an outside file that's swapped in" with scenarios {
+  with_tool(() => {
+    _ = set_up_box()
+    name = each("quotas", "usage")
+    write_file("secret", io.read_text("box/{name}").replace("ann", "secret"))
+    (outcome, _) = run_with_meddling("-d box --list --all", each(1..=30), () => {
+      swap_in_link("box/{name}", "../secret")
+    })
+
+    stderr = "editquota: box/{name} is a link to a file outside its folder\n"
+    expect outcome == CommandResult { stdout: "ann\nbo\ncy\n" }
+      or outcome == CommandResult { exit_code: 1, stderr }
   })
 }
