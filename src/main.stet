@@ -23,6 +23,15 @@ import ./undo
 // first.
 claim never uses files except [files.read, store.load, store.update, editor.run_editor, Draft.keep]
 
+// package.stet has to allow reading anywhere, so a read by path would follow a link out of the
+// quota folder, and an open folder's can't. The replacement only compares what it reads.
+claim never uses Fs.read except [
+  io.Folder.read,
+  read_template,
+  user.any_editor,
+  Snapshot.replace_if_unchanged,
+]
+
 // package.stet has to allow any program, but only the editor is run.
 claim never uses programs except [user.any_editor]
 
@@ -172,6 +181,8 @@ fn commit<E>(
   if not has_changes { :unchanged } else if job.is_dry_run { :previewed } else { :saved }
 }
 
+fn read_template(path: Path) -> Text { io.read_text(path) }
+
 fn apply_template(job: Job, path: Path) -> Outcome {
   // What's saved is the template's edit, made to the same records that it replaces.
   claim before State.changed_records(latest, saved, _) {
@@ -188,7 +199,7 @@ fn apply_template(job: Job, path: Path) -> Outcome {
   }
 
   {
-    settings = template.parse(io.read_text(path))
+    settings = template.parse(read_template(path))
     commit(job, (state, now) => {
       chosen = job.choice.accounts(state, now)
       Plan { wanted: template.apply(settings, state, chosen), chosen_count: chosen.size }

@@ -3,6 +3,7 @@ import exec { Script }
 import file_details
 import io
 import sim
+import system
 import tasks
 import time
 import unix
@@ -2114,18 +2115,12 @@ fn swap_in_link(path: Str, target: Str) {
 }
 
 // Runs the command, and calls `meddle` just before its nth file operation, if it gets that far.
-fn run_with_meddling(arguments: Str, n: Int, meddle: concurrent fn()) -> (CommandResult, Bool) {
-  (outcome, meddled) = sim.pause_at_file_operation(
-    n,
-    1m,
-    () => run_command(arguments),
-    _ => {
-      meddle()
-      true
-    },
-  )
-
-  (outcome, meddled is not none)
+fn run_with_meddling<T>(
+  arguments: Str,
+  n: Int,
+  meddle: concurrent fn() -> T,
+) -> (CommandResult, T?) {
+  sim.pause_at_file_operation(n, 1m, () => run_command(arguments), _ => meddle())
 }
 
 test "an undo doesn't save the limits of an outside file that's swapped in" with scenarios {
@@ -2160,5 +2155,119 @@ test "a list doesn't print the names in an outside file that's swapped in" with 
     stderr = "editquota: box/{name} is a link to a file outside its folder\n"
     expect outcome == CommandResult { stdout: "ann\nbo\ncy\n" }
       or outcome == CommandResult { exit_code: 1, stderr }
+  })
+}
+
+// Each of these reads the files in box/, and begins no grace period.
+table Reader   | arguments: Str           | is_undo: Bool | saves: Bool {
+  list         | "--list --all"           | false         | false
+  by_hand      | "ann"                    | false         | true
+  try_by_hand  | "--dry-run ann"          | false         | false
+  template     | "-t lower ann"           | false         | true
+  try_template | "-t lower --dry-run ann" | false         | false
+  undo         | "--undo ann"             | true          | true
+  try_undo     | "--undo --dry-run ann"   | true          | false
+}
+
+// What's replaced by a link out of the folder. Except with `file`, the file is in box/sub/, and is
+// reached by two links that stay inside.
+type Swap = file | second_link | subfolder | linked_file
+
+// Fills box/ afresh. Any use of a file in other/ shows in what a command prints.
+fn set_up_swap(name: Str, swap: Swap) {
+  for folder in ["box", "seen"] { io.remove_tree("./{folder}", durable: false) }
+  type_in_editor(["soft   5G => soft 4.5G"])
+  _ = set_up_box()
+  write_file("box/quotas", all_on_5g)
+  write_file("box/quotas.bak", if name == "quotas.bak.undo" { all_on_5g } else { ann_on_6g })
+  write_file("box/quotas.bak.undo", all_on_5g)
+  secret = if name == "usage" { "user ann 5.5G 1\nuser secret 1 1\n" } else { ann_on_1k }
+  write_file("other/real", secret.replace("bo", "secret"))
+  if swap == :file { return }
+
+  write_file("box/sub/real", io.read("box/{name}"))
+  swap_in_link("box/{name}", "hop")
+  swap_in_link("box/hop", "sub/real")
+}
+
+fn Swap.perform(self, name: Str) {
+  match self {
+    :file => swap_in_link("box/{name}", "../other/real")
+    :second_link => swap_in_link("box/hop", "../other/real")
+    :subfolder => swap_in_link("box/sub", "../other")
+    :linked_file => swap_in_link("box/sub/real", "../../other/real")
+  }
+}
+
+fn stats_in_box() -> List<(Text, system.Stat?)> {
+  box = io.Folder.open_to_read("box")
+  names_in_box().map(name => (name, box.stat(name)))
+}
+
+test "whenever a link is made, a command goes by the folder's files or names it" with scenarios {
+  set_time_limit(120s)
+  with_tool(() => {
+    (reader, swap) = (each(Reader.all), each(Swap.all))
+    name = each("quotas", "usage", "quotas.bak", "quotas.bak.undo")
+    if name.starts_with("quotas.bak") and not reader.is_undo { return }
+    arguments = "-d box {reader.arguments}"
+    set_up_swap(name, swap)
+    undisturbed = run_command(arguments)
+    (shown, saved_quotas) = (read_file("seen/1"), read_file("box/quotas"))
+    expect undisturbed.exit_code == 0
+
+    var n = 1
+    loop {
+      set_up_swap(name, swap)
+      (outcome, left) = run_with_meddling(arguments, n, () => {
+        swap.perform(name)
+        stats_in_box()
+      })
+
+      stats = left else break  // So no operation was left out.
+      expect read_file("seen/1") is none or read_file("seen/1") == shown
+      if outcome.stdout == "" {
+        refusal = "editquota: box/{name} is a link to a file outside its folder\n"
+        expect outcome.exit_code == 1 and outcome.stderr.starts_with(refusal)
+        expect stats_in_box() == stats
+      } else if reader.saves and name == "quotas" {
+        // The link may be in the way of the save, but that's after the true summary.
+        expect undisturbed.stdout.starts_with(outcome.stdout)
+        expect read_file("box/quotas.bak") is some(backup) and not backup.contains("secret")
+      } else {
+        expect outcome.exit_code == 0 and outcome.stdout == undisturbed.stdout
+        if name != "quotas" { expect read_file("box/quotas") == saved_quotas }
+      }
+
+      n += 1
+    }
+
+    expect n > 1
+  })
+}
+
+test "a failed save never puts back a copy of an outside file as the backup" with scenarios {
+  with_tool(() => {
+    command = set_up_box()
+    write_file("box/quotas.bak", "older")
+    write_file("secret", "secret")
+    scenarios.main_host().edit_disk(disk => {
+      disk.supports_links = false  // So the older backup is copied.
+      disk.free_bytes = sample_quotas.size + 10
+    })
+
+    n = each(1..=80)
+    (outcome, meddled) = run_with_meddling(command, n, () => {
+      scenarios.main_host().edit_disk(disk => { disk.supports_links = true })
+      swap_in_link("box/quotas.bak", "../secret")
+      scenarios.main_host().edit_disk(disk => { disk.supports_links = false })
+      true
+    })
+
+    if n == 80 { expect meddled is none }  // So no operation was left out.
+    expect outcome.exit_code == 1 and read_file("box/quotas") == sample_quotas
+    for (name, stat) in stats_in_box() {
+      expect stat?.kind == :link or read_file("box/{name}") != "secret"
+    }
   })
 }
