@@ -19,6 +19,7 @@
 13. An undo never changes an account that I didn't choose.
 14. An undo never reverses a save that was finished after I started it.
 15. Accounts are never chosen from, or shown from, a quota file that the lock's holder is still writing.
+16. Limits, usage and names are never taken from a file outside the quota folder by way of a link in it, whenever that link was made.
 
 ## Other rules
 - "At the save" means when a save reads the files, once it has the lock and before its summary. A `usage` that's replaced after that isn't noticed.
@@ -49,7 +50,8 @@
 - After a crash, the backup is the older one or the new one. The next save removes any working files, even if it then fails.
 - If a failing disk won't even let the older backup be renamed back, the message says so, and it stays in `quotas.bak.undo` until the next save.
 - Both files have to exist, and be UTF-8. A byte-order mark at the start of a line is skipped, and stays in `quotas`. A bad or repeated line in either stops the command, with its line number.
-- `quotas` and `usage` may be symbolic links, but only to files inside their folder, which may itself be reached by a link. One that leads outside is refused, even if nothing is there, before any editor opens and again at the save, but not if it's swapped in after that. One that only gets back inside by way of an outside link is refused too, unless that link is to the folder or one above it, and `--dir` could save through it.
+- `quotas` and `usage` may be symbolic links, but only to files inside their folder, which may itself be reached by a link. One that leads outside is refused, even if nothing is there, before any editor opens and again at the save. One that only gets back inside by way of an outside link is refused too, unless that link is to the folder or one above it, and `--dir` could save through it.
+- A file in the quota folder has to be a regular one, so a named pipe is refused. So is one that keeps changing between a file and a link all through 20 tries to read it.
 - Apart from an undo, a save replaces a backup that links out of the folder, and doesn't read it. But if no hard link can be made to that backup, the save is refused.
 - A save is refused if `quotas` is a link to the same file as the backup, or as a working file.
 - Without `--new`, a name that's in neither file is refused, even if it would fail a test, and also with `--list`.

@@ -1,43 +1,64 @@
-// Finds out whether a symbolic link leads out of the quota folder, or stands in the way of a save.
+// Finds out where a symbolic link in the quota folder leads, or if one stands in the way of a save.
 //
 // Just asking the system won't do. It says nothing of a link to a missing file, or of the links on
 // the way, and the runtime prints a message of its own when it denies a write.
 import file_details
 import io
-import system
+import system { FileKind, FsError }
 
 const max_links = 40  // The system takes any more for a loop.
 
 // `holder` is the folder that the link is in.
 data Link { path: Path, holder: Path }
 
-// Where a path ends, even if nothing is there, and the links on the way.
-data Route { end: Path, links: List<Link> }
+// Where a path ends, even if nothing is there, and the links on the way. If the system wouldn't get
+// to the path's last name, `end` is where it would stop, with the reason in `obstacle`.
+data Route { end: Text, links: List<Link>, obstacle: FsError? = none }
 
 fn names_in(path: Str) -> List<Text> {
   path.split('/').filter(name => name != "" and name != ".").map(name => copy name)
 }
 
-fn is_link(path: Path) -> Bool { file_details.metadata(path, follow: false)?.kind == :link }
+fn kind_of(path: Path) -> FileKind? { file_details.metadata(path, follow: false)?.kind }
 
-// Follows these names from the folder `start`.
-fn route_of(start: Str, names: [Text]) -> Route {
-  var reached: Text = start, pending = names.reversed(), links = List<Link>()
-  while links.size <= max_links and pending.pop() is some(name) {
-    next = "{reached.trim_suffix("/")}/{name}"
+// `folder` has no link in it, so `..` just takes off its last name.
+fn step(folder: Str, name: Str) -> Text {
+  if name == ".." and folder.cut_last('/') is (above, some(last)) and last != ".." {
+    return if above == "" { "/" } else { copy above }
+  }
+
+  "{folder.trim_suffix("/")}/{name}"
+}
+
+// The last comes first. Empty ones are kept, since a slash after a file's name is an error.
+fn parts_to_follow(path: Str) -> List<Text> { path.split('/').map(part => copy part).reversed() }
+
+// Follows `text` from the folder `start`.
+fn route_of(start: Str, text: Str) -> Route {
+  var route = Route { end: if text.starts_with("/") { "/" } else { start }, links: [] }
+  var pending = parts_to_follow(text)
+  while route.obstacle is none and pending.pop() is some(name) {
+    if name is "" | "." { continue }
+    next = step(route.end, name)
     path = system.any_path(next)
-    if not is_link(path) {
-      reached = next
+    kind = kind_of(path)
+    if kind != :link {
+      route.end = next
+      if kind != :folder and not pending.is_empty() {
+        route.obstacle = if kind is none { :missing } else { :not_folder }
+      }
+
       continue
     }
 
-    links.push(Link { path, holder: system.any_path(reached) })
+    route.links.push(Link { path, holder: system.any_path(route.end) })
+    if route.links.size > max_links { return Route { ..route, obstacle: :invalid } }
     target = system.decode_file_name(file_details.link_target(path))
-    if target.starts_with("/") { reached = "/" }
-    pending.append(names_in(target).reversed())
+    if target.starts_with("/") { route.end = "/" }
+    pending.append(parts_to_follow(target))
   }
 
-  Route { end: system.any_path(reached), links }
+  route
 }
 
 // A place that can't be reached, such as a current folder that has been removed, holds nothing.
@@ -58,9 +79,7 @@ fn Link.is_distrusted(self, folder: Path) -> Bool {
 }
 
 pub fn blocks_writing(folder: Path) -> Bool {
-  text = folder.display()
-  route = route_of(if text.starts_with("/") { "/" } else { "." }, names_in(text))
-  route.links.any(link => link.is_distrusted(folder))
+  route_of(".", folder.display()).links.any(link => link.is_distrusted(folder))
 }
 
 // A link outside may only be another name for the folder, or for one above it.
@@ -68,13 +87,30 @@ fn Link.keeps_to(self, folder: Path) -> Bool {
   holds(folder, @holder) or (holds(@path, folder) and not @is_distrusted(folder))
 }
 
-// `path` is a name in `folder`.
-pub fn leads_outside(path: Path, folder: Path) -> Bool {
-  if not is_link(path) { return false }
+// Both are real paths. This asks the system nothing, so no link can change the answer.
+fn name_below(folder: Str, path: Str) -> Text? {
+  (top, names) = (names_in(folder), names_in(path))
+  if names.first_items(top.size) == top { names[top.size..].join("/") } else { none }
+}
+
+// The file that this route, which is that of `path`, ends at below the real path `top`.
+fn Route.file_below(self, top: Str, path: Path) -> Text? {
+  name = try name_below(top, @end)
+  if @obstacle is some(reason) { fail io.error(path, reason) }
+  if name == "" { fail io.error(path, :is_folder) }
+  name
+}
+
+// Where `path`, which is a name in `folder`, leads for now. That's a path from the folder with no
+// link in it, or none if it's outside.
+pub fn end_inside(path: Path, folder: Path) -> Text? {
+  name = names_in(path.display()).last_items(1).join("")
+  if kind_of(path) != :link { return name }
   {
-    route = route_of(io.real_path(folder), names_in(path.display()).last_items(1))
-    not route.links.all(link => link.keeps_to(folder)) or not io.is_within(route.end, folder)
+    top = io.real_path(folder)
+    route = route_of(top, name)
+    if route.links.all(link => link.keeps_to(folder)) { route.file_below(top, path) } else { none }
   } catch io.Error { reason: :denied, .. } {
-    true
+    none
   }
 }

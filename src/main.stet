@@ -9,11 +9,12 @@ import ./accounts { Account, Name }
 import ./changes { State, Wanted }
 import ./choice { Choice, Unknown, UnknownExcepted }
 import ./conditions { Condition }
+import ./confined { LinkedOutside }
 import ./editor { Draft, Stopped }
 import ./lines { Problems }
 import ./quota_file { QuotaFile }
 import ./store {
-  BadFile, BehindLink, CutOff, LinkedOutside, LinkedToBackup, NotSaved, SavedMeanwhile, Unconfirmed,
+  BadFile, BehindLink, CutOff, LinkedToBackup, NotSaved, SavedMeanwhile, Unconfirmed,
 }
 import ./summary
 import ./template
@@ -127,6 +128,8 @@ fn read_test(text: Str) -> Condition {
     fail cli.invalid("editquota", system.unquoted_line("bad test \"{text}\": {bad.message}"))
   }
 }
+
+fn Options.folder(self) -> Path { @dir?.path() else "." }
 
 fn Options.choice(self) -> Choice {
   Choice {
@@ -305,9 +308,12 @@ fn run(options: Options, choice: Choice, edit draft: Draft) -> Outcome {
   claim if options.dry_run or options.list { store.update never called }
   claim if options.list { editor.run_editor never called }
 
-  // Unless there's a template to read, no text is read before the lock has been waited for.
-  claim before io.read_text(_, _) {
-    options.template is not none or io.lock returned _ or io.Folder.lock returned _
+  // Apart from the template, no text is read before the lock has been waited for.
+  claim before confined.read_text(_, _) { io.lock returned _ or io.Folder.lock returned _ }
+
+  // The folder that files are read through is the quota folder.
+  claim before io.Folder.read(_, _, _) {
+    last io.Folder.open_to_read(path) returned _ and path == options.folder()
   }
 
   // Whatever else it does, the command never changes an account that was excepted.
@@ -315,7 +321,7 @@ fn run(options: Options, choice: Choice, edit draft: Draft) -> Outcome {
     every account, _ in saved { not choice.excepted.has(account.name) }
   }
 
-  folder = options.dir?.path() else "."
+  folder = options.folder()
   if not options.list and not options.dry_run { store.refuse_folder_behind_link(folder) }
   job = Job { choice, folder, is_dry_run: options.dry_run }
   outcome: Outcome = if options.list {

@@ -2259,6 +2259,7 @@ test "a failed save never puts back a copy of an outside file as the backup" wit
     n = each(1..=80)
     (outcome, meddled) = run_with_meddling(command, n, () => {
       scenarios.main_host().edit_disk(disk => { disk.supports_links = true })
+      if io.exists("box/quotas.bak") { io.rename("box/quotas.bak", "moved") }  // It frees no room.
       swap_in_link("box/quotas.bak", "../secret")
       scenarios.main_host().edit_disk(disk => { disk.supports_links = false })
       true
@@ -2269,5 +2270,33 @@ test "a failed save never puts back a copy of an outside file as the backup" wit
     for (name, stat) in stats_in_box() {
       expect stat?.kind == :link or read_file("box/{name}") != "secret"
     }
+  })
+}
+
+test "a link that's swapped in is followed if it stays inside the folder" with scenarios {
+  with_tool(() => {
+    _ = set_up_box()
+    name = each("quotas", "usage")
+    write_file("box/real", io.read("box/{name}"))
+    (outcome, _) = run_with_meddling("-d box --list --all", each(1..=30), () => {
+      swap_in_link("box/{name}", "real")
+    })
+
+    expect outcome == CommandResult { stdout: "ann\nbo\ncy\n" }
+  })
+}
+
+test "a link that stays inside, but leads to no file, is refused by its own name" with scenarios {
+  with_tool(() => {
+    _ = set_up_box()
+    (target, message) = each(
+      ("nothing", "no such file or folder"),
+      ("usage", "the path or the operation is invalid"),
+      ("quotas/below", "it isn't a folder"),
+      ("../box", "it's a folder"),
+    )
+
+    swap_in_link("box/usage", target)
+    expect_refusal("-d box --list --all", ["box/usage: {message}"])
   })
 }

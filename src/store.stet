@@ -6,6 +6,7 @@ import io
 import system { Stat }
 import unix { Metadata }
 import ./changes { State, Wanted }
+import ./confined { LinkedOutside }
 import ./lines { Problem }
 import ./links
 import ./quota_file { QuotaFile, keeps_other_lines }
@@ -28,8 +29,6 @@ pub fn BadFile.messages(self) -> List<Text> {
 
 pub data LinkedToBackup { quotas: Text, backup: Text }
 
-pub data LinkedOutside { path: Text }
-
 pub data BehindLink { real_path: Text }
 
 pub data SavedMeanwhile {}
@@ -49,15 +48,6 @@ fn bad_file(path: Path, problem: Problem) -> BadFile {
   BadFile { path: path.display(), problems: [problem] }
 }
 
-// Otherwise whoever can plant a link in the folder would choose which file is read or replaced.
-fn refuse_outside_link(path: Path, folder: Path) {
-  if links.leads_outside(path, folder) { fail LinkedOutside { path: path.display() } }
-}
-
-fn refuse_outside_links(folder: Path) {
-  for path in [quotas_path(folder), usage_path(folder)] { refuse_outside_link(path, folder) }
-}
-
 // The runtime would only refuse at the save, and its advice would be to change package.stet.
 pub fn refuse_folder_behind_link(folder: Path) {
   if links.blocks_writing(folder) { fail BehindLink { real_path: io.real_path(folder) } }
@@ -70,39 +60,36 @@ pub data Version { stat: Stat?, bytes: List<u8>? }
 // This takes no lock, so the bytes may be half written. They're only for comparing.
 pub fn current_version(folder: Path) -> Version {
   path = quotas_path(folder)
-  refuse_outside_link(path, folder)
-  stat = io.stat(path) else return Version { stat: none, bytes: none }
-  seen = file_changes.snapshot(path) catch io.Error { reason: :changed, .. } {
+  stat = confined.stat(path, folder) else return Version { stat: none, bytes: none }
+  bytes = confined.read_if_there(path, folder) catch io.Error { reason: :changed, .. } {
     fail SavedMeanwhile {}
   }
 
-  Version { stat, bytes: seen.bytes }
+  Version { stat, bytes }
 }
 
 fn refuse_save_since(version: Version, folder: Path, quotas_text: Str) {
-  if version.bytes != quotas_text.bytes or version.stat != io.stat(quotas_path(folder)) {
-    fail SavedMeanwhile {}
-  }
+  stat = confined.stat(quotas_path(folder), folder)
+  if version.bytes != quotas_text.bytes or version.stat != stat { fail SavedMeanwhile {} }
 }
 
 // Between its backup and its replacement, a save has the older backup only as the spare.
 fn refuse_cut_off_save(folder: Path, quotas_text: Str, backup_text: Str) {
   if backup_text != quotas_text { return }
-  refuse_outside_link(spare_path(folder), folder)
-  older = file_changes.snapshot(spare_path(folder)).bytes else return
+  older = confined.read_if_there(spare_path(folder), folder) else return
   if older != quotas_text.bytes { fail CutOff {} }
 }
 
 fn read_backup(folder: Path, quotas_text: Str) -> QuotaFile {
   claim if succeeds {
-    last io.read_text(from, _) returned contents
+    last confined.read_text(from, top) returned contents
+      and top == folder
       and from == backup_path(folder)
       and result.source_lines() == contents.parts('\n')
   }
 
   path = backup_path(folder)
-  refuse_outside_link(path, folder)
-  text = io.read_text(path)
+  text = confined.read_text(path, folder)
   refuse_cut_off_save(folder, quotas_text, text)
   QuotaFile.parse(text) catch problem { fail bad_file(path, problem) }
 }
@@ -112,7 +99,7 @@ fn state_of(folder: Path, quotas_text: Str, undoing: Version?) -> State {
   claim if succeeds and undoing is some(version) { version.bytes == quotas_text.bytes }
 
   if undoing is some(version) { refuse_save_since(version, folder, quotas_text) }
-  usage_text = io.read_text(usage_path(folder))
+  usage_text = confined.read_text(usage_path(folder), folder)
   State {
     file: QuotaFile.parse(quotas_text) catch problem {
       fail bad_file(quotas_path(folder), problem)
@@ -133,8 +120,7 @@ pub fn load(folder: Path, undoing: Version? = none) -> State {
 
   // `io.lock` would need package.stet's leave to write there.
   _lock = io.Folder.open_to_read(lock_path(folder)).lock(shared: true) catch e { fail not_saved(e) }
-  refuse_outside_links(folder)
-  state_of(folder, io.read_text(quotas_path(folder)), undoing)
+  state_of(folder, confined.read_text(quotas_path(folder), folder), undoing)
 }
 
 // A save follows a symbolic link, so one that leads to `backup` would overwrite it. A hard link
@@ -177,8 +163,7 @@ fn keep_spare(folder: Path) {
   (backup, spare) = (backup_path(folder), spare_path(folder))
   io.remove(spare, durable: false)  // A crash may have left one.
   file_details.make_hard_link(backup, spare) catch _ {
-    refuse_outside_link(backup, folder)
-    io.stage(backup, io.read(backup), at: spare)
+    io.stage(backup, confined.read(backup, folder), at: spare)
   }
 }
 
@@ -224,7 +209,12 @@ fn replace_quotas(folder: Path, old_text: Str, new_text: Str) {
     if cause.reason is :changed { fail cause }
 
     // The last sync can fail with the new file already in place.
-    current = as_cleanup(() => io.read(quotas_path(folder))) catch _ { fail Unconfirmed { cause } }
+    current = as_cleanup(() => confined.read(quotas_path(folder), folder)) catch e {
+      // The runtime denies a write through a link out of the folder before it begins.
+      if e is LinkedOutside(_) and cause.reason is :denied { fail cause }
+      fail Unconfirmed { cause }
+    }
+
     if current == old_text.bytes { fail cause }
     remove_working_files(folder)
     fail Unconfirmed { cause }
@@ -290,8 +280,13 @@ pub fn update<E>(
   }
 
   // Every file is read after any other run has finished saving.
-  claim before io.read_text(_, _) {
+  claim before io.Folder.read(_, _, _) {
     last io.lock(locked, _, is_shared) returned _ and locked == lock_path(folder) and not is_shared
+  }
+
+  // It's read through this folder, and no other.
+  claim before io.Folder.read(_, _, _) {
+    last io.Folder.open_to_read(path) returned _ and path == folder
   }
 
   // An edit is saved by one replacement, and is only reported as saved if that worked.
@@ -335,8 +330,7 @@ pub fn update<E>(
   claim before Clock.now() { back_up returned _ } except [decide]
 
   _lock = io.lock(lock_path(folder)) catch e { fail not_saved(e) }
-  refuse_outside_links(folder)
-  old_text = io.read_text(quotas_path(folder))
+  old_text = confined.read_text(quotas_path(folder), folder)
   state = state_of(folder, old_text, undoing)
   wanted = decide(state)
   if not state.is_changed_by(wanted) {
