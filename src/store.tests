@@ -125,6 +125,23 @@ test "where the backup has to be copied, it isn't read through a link out of the
   expect quotas() == sample_quotas and io.list_names("box") == ["quotas", "quotas.bak", "usage"]
 }
 
+test "a backup that's replaced just as it's given its second name doesn't stop the save" {
+  io.save("secret", "not a quota file")
+  file_details.make_symlink_below(io.Folder.open_to_edit("."), "box/quotas.bak", "../secret")
+  for _ in 0..each(1..=3) { FileControl.link_in.answer_next(:failed(:missing)) }
+  expect update("box", lowered_for_ann)
+  expect io.read_text("box/quotas.bak") == sample_quotas
+}
+
+test "a link that can't be followed isn't taken for one to the backup" {
+  io.rename("box/quotas", "box/real")
+  file_details.make_symlink("real", "box/quotas")
+  io.make_folders("private")
+  file_details.make_symlink_below(io.Folder.open_to_edit("."), "box/quotas.bak", "../private/file")
+  file_details.chmod("private", 0)
+  expect update_or_rehearse("box", each(true, false), lowered_for_ann)
+}
+
 test "however the folder's names are linked, the old quota file is never lost" {
   names: List<Text> = ["quotas", "quotas.bak", each("quotas.bak.new", "quotas.bak.undo"), "other"]
   real = each(names)
