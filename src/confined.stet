@@ -9,7 +9,8 @@ import ./links
 
 pub data LinkedOutside { path: Text }
 
-const max_tries = 20  // Otherwise someone who keeps swapping links could keep it busy for ever.
+// Without a limit, someone who keeps swapping a name could keep a run busy for ever.
+pub const max_tries = 20
 
 // Calls `look` with the open folder, and the name below it that `path` leads to.
 fn at_end<T: Owned>(path: Path, folder: Path, look: fn(io.Folder, Str) -> T fails io.Error) -> T {

@@ -127,7 +127,11 @@ pub fn load(folder: Path, undoing: Version? = none) -> State {
 // does no harm, since each name is given a new file.
 fn refuse_link_to(backup: Path, quotas: Path) {
   is_link = file_details.metadata(quotas, follow: false)?.kind == :link
-  if is_link and io.is_same_file(quotas, backup) {
+  if not is_link { return }
+
+  // A link that can't be followed can't be written through either.
+  is_same = io.is_same_file(quotas, backup) catch io.Error { reason: :denied, .. } { false }
+  if is_same {
     fail LinkedToBackup { quotas: quotas.display(), backup: backup.display() }
   }
 }
@@ -157,12 +161,23 @@ fn back_up(folder: Path, contents: [u8]) {
   io.rename(draft, backup_path(folder))
 }
 
+// The system says that `from` is missing if it's replaced during the call.
+fn make_hard_link(from: Path, at: Path) {
+  for _ in 1..confined.max_tries {
+    return file_details.make_hard_link(from, at) catch io.Error { reason: :missing, .. } {
+      continue
+    }
+  }
+
+  file_details.make_hard_link(from, at)
+}
+
 // Keeps the backup under a second name, so that it can be put back. A hard link takes no space, so
 // it's only copied where one can't be made.
 fn keep_spare(folder: Path) {
   (backup, spare) = (backup_path(folder), spare_path(folder))
   io.remove(spare, durable: false)  // A crash may have left one.
-  file_details.make_hard_link(backup, spare) catch _ {
+  make_hard_link(backup, spare) catch _ {
     io.stage(backup, confined.read(backup, folder), at: spare)
   }
 }
