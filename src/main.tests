@@ -2300,3 +2300,18 @@ test "a link that stays inside, but leads to no file, is refused by its own name
     expect_refusal("-d box --list --all", ["box/usage: {message}"])
   })
 }
+
+fn template_link_message(path: Str) -> Text {
+  "{path} goes by a link out of the quota folder, so nothing was changed. "
+    + "Name the template by its own path, or keep the link in another folder"
+}
+
+test "a template in the folder can't be a link out of it" with scenarios {
+  with_tool(() => {
+    _ = set_up_box()
+    write_file("secret", "space soft 1K\n")
+    swap_in_link("box/lower", "../secret")
+    expect_refusal("-d box -t box/lower ann", [template_link_message("box/lower")])
+    expect read_file("box/quotas") == sample_quotas
+  })
+}
