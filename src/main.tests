@@ -2315,3 +2315,40 @@ test "a template in the folder can't be a link out of it" with scenarios {
     expect read_file("box/quotas") == sample_quotas
   })
 }
+
+// Ways to name a template, each with a name in box/ that a link can replace to lead it into far/.
+table Naming      | path: Str             | swapped: Str    | target: Str {
+  in_folder       | "box/lower"           | "box/lower"     | "../far/lower"
+  in_subfolder    | "box/sub/lower"       | "box/sub"       | "../far/sub"
+  by_inner_link   | "box/inner"           | "box/sub/lower" | "../../far/lower"
+  by_link_to_box  | "via/lower"           | "box/lower"     | "../far/lower"
+  by_outside_link | "students"            | "box/lower"     | "../far/lower"
+  up_from_sub     | "box/sub/../lower"    | "box/sub"       | "../far/sub"
+  out_through_sub | "box/sub/../../lower" | "box/sub"       | "../far/sub/sub"
+}
+
+test "whenever a link is made in the folder, it leads to no outside template" with scenarios {
+  with_tool(() => {
+    _ = set_up_box()
+    for folder in ["box", "box/sub"] { write_file("{folder}/lower", io.read("lower")) }
+    for folder in ["far", "far/sub", "far/sub/sub"] {
+      write_file("{folder}/lower", "space soft 1K")
+    }
+
+    for (path, target) in [("via", "box"), ("students", "box/lower"), ("box/inner", "sub/lower")] {
+      swap_in_link(path, target)
+    }
+
+    naming = each(Naming.all)
+    n = each(1..=40)
+    (outcome, meddled) = run_with_meddling("-d box -t {naming.path} --dry-run ann", n, () => {
+      swap_in_link(naming.swapped, naming.target)
+      true
+    })
+
+    if n == 40 { expect meddled is none }  // So no operation was left out.
+    stderr = "editquota: {template_link_message(naming.path)}\n"
+    expect outcome == CommandResult { stdout: ann_summary + dry }
+      or (meddled is not none and outcome == CommandResult { exit_code: 1, stderr })
+  })
+}

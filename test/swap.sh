@@ -8,7 +8,7 @@ cd box
 line() { echo "user $1 space $2 6G 7d - files 1000 2000 7d -"; }
 
 set_up() {
-  rm -f quotas usage quotas.bak
+  rm -f quotas usage quotas.bak lower
   line ann 5G > quotas
   line ann 6G > quotas.bak
   echo 'user ann 4G 800' > usage
@@ -17,6 +17,7 @@ set_up() {
 
 { line ann 1K && line secret 1K; } | tee ../other/quotas > ../other/quotas.bak
 echo 'user secret 1 1' > ../other/usage
+echo 'space soft 1K' > ../other/lower
 
 # Stops once ../swapping is gone, as it is when the script ends.
 keep_swapping() {
@@ -60,3 +61,4 @@ try_swapping quotas.bak --undo ann
 try_swapping quotas --list --all
 try_swapping quotas --template lower --dry-run ann
 try_swapping usage --list --all
+try_swapping lower --template lower --dry-run ann
