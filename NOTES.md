@@ -1,7 +1,7 @@
 # Notes
 
 ## Open questions
-- **Should `--dir` always be needed, so that a link in the current folder can be saved through?** The runtime distrusts that link because the current folder may be written, which it has to be while it's the default quota folder. So today such a save is refused, with the real path to use.
+- **Does rule 16 cover a template?** It's taken to, since a template gives limits. So a link in the quota folder to a template outside it is refused, with advice. A link to a template from anywhere else works.
 
 ## Rules that must always hold
 1. No limit has its hard level below its soft level.
@@ -51,7 +51,8 @@
 - If a failing disk won't even let the older backup be renamed back, the message says so, and it stays in `quotas.bak.undo` until the next save.
 - Both files have to exist, and be UTF-8. A byte-order mark at the start of a line is skipped, and stays in `quotas`. A bad or repeated line in either stops the command, with its line number.
 - `quotas` and `usage` may be symbolic links, but only to files inside their folder, which may itself be reached by a link. One that leads outside is refused, even if nothing is there, before any editor opens and again at the save. One that only gets back inside by way of an outside link is refused too, unless that link is to the folder or one above it, and `--dir` could save through it.
-- A file in the quota folder has to be a regular one, so a named pipe is refused. So is one that keeps changing between a file and a link all through 20 tries to read it.
+- A file in the quota folder, even a template, has to be a regular one, so a named pipe is refused. So is one that keeps changing between a file and a link all through 20 tries to read it.
+- A template may be `/dev/stdin`, `/dev/fd/N` or `/proc/self/fd/N`. Any other path that goes through `/proc` is refused, since its links can't be checked.
 - Apart from an undo, a save replaces a backup that links out of the folder, and doesn't read it. But if no hard link can be made to that backup, the save is refused.
 - A save is refused if `quotas` is a link to the same file as the backup, or as a working file.
 - Without `--new`, a name that's in neither file is refused, even if it would fail a test, and also with `--list`.

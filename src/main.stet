@@ -9,7 +9,7 @@ import ./accounts { Account, Name }
 import ./changes { State, Wanted }
 import ./choice { Choice, Unknown, UnknownExcepted }
 import ./conditions { Condition }
-import ./confined { LinkedOutside }
+import ./confined { LinkedOutside, TemplateLinkedOutside }
 import ./editor { Draft, Stopped }
 import ./lines { Problems }
 import ./quota_file { QuotaFile }
@@ -25,10 +25,11 @@ import ./undo
 claim never uses files except [files.read, store.load, store.update, editor.run_editor, Draft.keep]
 
 // package.stet has to allow reading anywhere, so a read by path would follow a link out of the
-// quota folder, and an open folder's can't. The replacement only compares what it reads.
+// quota folder, and an open folder's can't. `read_outside` is for a template that's elsewhere, and
+// the replacement only compares what it reads.
 claim never uses Fs.read except [
   io.Folder.read,
-  read_template,
+  confined.read_outside,
   user.any_editor,
   Snapshot.replace_if_unchanged,
 ]
@@ -184,8 +185,6 @@ fn commit<E>(
   if not has_changes { :unchanged } else if job.is_dry_run { :previewed } else { :saved }
 }
 
-fn read_template(path: Path) -> Text { io.read_text(path) }
-
 fn apply_template(job: Job, path: Path) -> Outcome {
   // What's saved is the template's edit, made to the same records that it replaces.
   claim before State.changed_records(latest, saved, _) {
@@ -202,7 +201,7 @@ fn apply_template(job: Job, path: Path) -> Outcome {
   }
 
   {
-    settings = template.parse(read_template(path))
+    settings = template.parse(confined.read_template(path, job.folder))
     commit(job, (state, now) => {
       chosen = job.choice.accounts(state, now)
       Plan { wanted: template.apply(settings, state, chosen), chosen_count: chosen.size }
@@ -407,6 +406,11 @@ fn run_and_report(options: Options, choice: Choice) -> u8 {
         complain("{problem}, so nothing was changed. Use --dir {folder.real_path}")
       }
       LinkedOutside(link) => complain("{link.path} is a link to a file outside its folder")
+      TemplateLinkedOutside(link) => {
+        problem = "{link.path} goes by a link out of the quota folder"
+        advice = "Name the template by its own path, or keep the link in another folder"
+        complain("{problem}, so nothing was changed. {advice}")
+      }
       LinkedToBackup(link) => {
         problem = "{link.quotas} is a link to the same file as {link.backup}"
         complain("{problem}, so nothing was changed. Make it a copy")

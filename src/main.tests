@@ -2256,7 +2256,7 @@ test "a failed save never puts back a copy of an outside file as the backup" wit
       disk.free_bytes = sample_quotas.size + 10
     })
 
-    n = each(1..=80)
+    n = each(1..=100)
     (outcome, meddled) = run_with_meddling(command, n, () => {
       scenarios.main_host().edit_disk(disk => { disk.supports_links = true })
       if io.exists("box/quotas.bak") { io.rename("box/quotas.bak", "moved") }  // It frees no room.
@@ -2265,7 +2265,7 @@ test "a failed save never puts back a copy of an outside file as the backup" wit
       true
     })
 
-    if n == 80 { expect meddled is none }  // So no operation was left out.
+    if n == 100 { expect meddled is none }  // So no operation was left out.
     expect outcome.exit_code == 1 and read_file("box/quotas") == sample_quotas
     for (name, stat) in stats_in_box() {
       expect stat?.kind == :link or read_file("box/{name}") != "secret"

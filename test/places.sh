@@ -9,7 +9,7 @@ trap 'rm -rf "$top" "$in_tmp"' EXIT
 cd "$top"
 export TMPDIR="$top/scratch"
 
-mkdir box home other scratch
+mkdir box box/sub home other scratch
 printf 'user %s space 5G 6G 7d - files 1000 2000 7d -\n' ann bo cy > original
 sed '/ann/s/5G/3G/' original > lowered
 printf 'user %s 4G 800\n' ann bo cy > box/usage
@@ -18,7 +18,10 @@ for holder in home other scratch "$in_tmp"; do
   ln -s "$top/box" "$holder/via"
   ln -s "$top/other/lower" "$holder/students"
 done
+cp other/lower box/sub/lower
+ln -s sub/lower box/inner
 ln -s ../other/lower box/students
+ln -s ../box/students home/relay
 ln -s .. home/up
 ln -s ../home/via other/hop
 ln -s . box/self
@@ -60,6 +63,13 @@ expect_advice() {
     [ "$(cat err)" = "editquota: $problem, so nothing was changed. Use --dir $top/box" ] || fail
 }
 
+# From the folder $1, with --dir $2 and the template $3.
+expect_template_refusal() {
+  run "$1" --dir "$2" --template "$3" ann
+  [ "$code" = 1 ] && [ ! -s out ] && cmp -s original box/quotas && cmp -s lowered box/quotas.bak &&
+    grep -q "^editquota: $3 goes by a link out of the quota folder, .*by its own path" err || fail
+}
+
 # From the folder $2, with --dir $3, all that only reads has to work, and $1 checks each save.
 try_folder() {
   expect_list "$2" --dir "$3"
@@ -72,10 +82,20 @@ try_folder() {
 expect_list home --dir via
 expect_save home --dir "$top/box" --template students
 expect_save / --dir "$top/box"
+expect_save box --template ../home/students
+expect_save box/sub --dir .. --template ../../home/students
+expect_template_refusal box . students
+expect_template_refusal box/sub .. ../students
+for pipe in /dev/stdin /dev/fd/0; do cat other/lower | expect_save box --template $pipe; done
 
 for from in home other box scratch "$in_tmp" . / /usr; do
-  for holder in "$top/home" "$top/box" "$top/scratch" "$in_tmp"; do
-    expect_save "$from" --dir "$top/box" --template "$holder/students"
+  for template in "$top/home/students" "$top/scratch/students" "$in_tmp/students" \
+    "$top/box/inner" "$top/home/via/inner" "$top/box/sub/../../other/lower"; do
+    expect_save "$from" --dir "$top/box" --template "$template"
+  done
+
+  for template in "$top/box/students" "$top/home/via/students" "$top/home/relay"; do
+    expect_template_refusal "$from" "$top/box" "$template"
   done
 
   for dir in "$top/box" "$top/box/self" "$top/home/via" "$top/home/up/box" "$top/other/via" \
