@@ -2352,3 +2352,54 @@ test "whenever a link is made in the folder, it leads to no outside template" wi
       or (meddled is not none and outcome == CommandResult { exit_code: 1, stderr })
   })
 }
+
+// The current folder has files of the same names as those in box/, with other contents.
+fn set_up_namesakes() {
+  write_file("box/quotas", all_on_5g)
+  write_file("box/usage", "user ann 4G 800\nuser bo 4G 800\n")
+  write_file("quotas", ann_on_1k.replace("bo", "secret"))
+  write_file("usage", "user secret 1 1\nuser ann 5.5G 1\n")
+  for name in ["quotas.bak", "quotas.bak.undo"] { write_file(name, ann_on_1k) }
+}
+
+test "with --dir, no file of the same name in the current folder is used" with scenarios {
+  with_tool(() => {
+    set_up_namesakes()
+    write_file("box/quotas.bak", ann_on_6g)
+    expect run_command("--dir box --list --all") == CommandResult { stdout: "ann\nbo\ncy\n" }
+    expect run_command("--dir box --undo ann") == CommandResult {
+      stdout: "user ann\n  space soft: 5G -> 6G\nSaved. The old quota file is in box/quotas.bak.\n",
+    }
+
+    expect run_command("--dir box/../box/ --list --where 'space soft = 6G'")
+      == CommandResult { stdout: "ann\n" }
+
+    set_up_namesakes()
+    expect run_command("--dir box --undo ann") == CommandResult { stdout: "No changes.\n" }
+    write_file("other/lower", "space soft 3G\n")
+    expect run_command("--dir box -t other/lower --dry-run ann") == CommandResult {
+      stdout: """
+        user ann
+          space soft: 5G -> 3G
+          space: 4G in use, so grace begins now, and lasts 7d
+        {dry}
+        """,
+    }
+  })
+}
+
+test "with --dir, the current folder doesn't stand in for a file that can't be read"
+    with scenarios {
+  with_tool(() => {
+    set_up_namesakes()
+    expect run_command("--dir box --undo --all") == CommandResult {
+      exit_code: 1,
+      stderr: "editquota: box/quotas.bak: no such file or folder\n",
+    }
+
+    remove_file("box/usage")
+    write_file("box/usage/note", "user ann 4G 800\n")
+    expect run_command("--dir box --list --all")
+      == CommandResult { exit_code: 1, stderr: "editquota: box/usage: it's a folder\n" }
+  })
+}
