@@ -34,6 +34,8 @@ claim never uses Fs.read except [
   Snapshot.replace_if_unchanged,
 ]
 
+claim never uses confined.read_outside except [confined.read_template]
+
 // package.stet has to allow any program, but only the editor is run.
 claim never uses programs except [user.any_editor]
 
