@@ -677,26 +677,27 @@ test "neither a slow backup nor a wait for the lock is spent from the grace" wit
   })
 }
 
+// A command for `set_up_box`, and what it prints. It begins no grace period.
+const trim_ann = "-d box -t trim ann"
 const ann_summary = "user ann\n  space soft: 5G -> 4.5G\n"
 
 fn names_in_box() -> List<Text> { io.list_names("box") }
 
-// Gives box/ the sample files, and returns a command that prints `ann_summary` for them.
-fn set_up_box() -> Str {
+// Gives box/ the sample files. The template `trim` is outside it.
+fn set_up_box() {
   write_file("box/quotas", sample_quotas)
   write_file("box/usage", sample_usage)
-  write_file("lower", "space soft 4.5G\n")
-  "-d box -t lower ann"
+  write_file("trim", "space soft 4.5G\n")
 }
 
 test "with room for the backup but not for the new file, the older backup stays" with scenarios {
   with_tool(() => {
-    command = set_up_box()
+    set_up_box()
     older: Text? = each(some("older"), none)
     if older is some(text) { write_file("box/quotas.bak", text) }
     names = names_in_box()
     scenarios.main_host().edit_disk(disk => { disk.free_bytes = sample_quotas.size + 10 })
-    outcome = run_command(command)
+    outcome = run_command(trim_ann)
     expect read_file("box/quotas") == sample_quotas and read_file("box/quotas.bak") == older
     expect names_in_box() == names
     expect outcome == CommandResult {
@@ -709,9 +710,9 @@ test "with room for the backup but not for the new file, the older backup stays"
 
 test "if the backup is a folder, nothing is changed or left behind" with scenarios {
   with_tool(() => {
-    command = set_up_box()
+    set_up_box()
     write_file("box/quotas.bak/note", "kept\n")
-    outcome = run_command(command)
+    outcome = run_command(trim_ann)
     expect names_in_box() == ["quotas", "quotas.bak", "usage"]
     expect read_file("box/quotas") == sample_quotas and read_file("box/quotas.bak/note") == "kept\n"
     expect outcome == CommandResult {
@@ -727,7 +728,7 @@ fn box_files() -> Map<Text, Text?> {
   Map.of(names_in_box(), name => (name, read_file("box/{name}")))
 }
 
-// Expects a command from `set_up_box` to have made its edit and a backup, or else to have left
+// Expects `trim_ann` to have made its edit and a backup, or else to have left
 // box/ as it was `before`, and to say which.
 fn expect_saved_or_untouched(before: Map<Text, Text?>, outcome: CommandResult) {
   if read_file("box/quotas") == sample_quotas {
@@ -749,7 +750,7 @@ table Fault      | last_step: Int {
 test "wherever the disk fails, the edit is saved or the folder is as it was" with scenarios {
   set_time_limit(120s)
   with_tool(() => {
-    command = set_up_box()
+    set_up_box()
     if each(true, false) { write_file("box/quotas.bak", "older") }
     before = box_files()
     fault = each(Fault.all)
@@ -764,7 +765,7 @@ test "wherever the disk fails, the edit is saved or the folder is as it was" wit
       }
     })
 
-    outcome = run_command(command)
+    outcome = run_command(trim_ann)
     scenarios.main_host().edit_disk(disk => { disk.failing_calls = [] })
     expect_saved_or_untouched(before, outcome)
     if step == fault.last_step {  // So no step was left out.
@@ -775,11 +776,11 @@ test "wherever the disk fails, the edit is saved or the folder is as it was" wit
 
 test "whenever a signal stops a save, it's made or the folder is as it was" with scenarios {
   with_tool(() => {
-    command = set_up_box()
+    set_up_box()
     if each(true, false) { write_file("box/quotas.bak", "older") }
     before = box_files()
     scenarios.set_disk_fault(:slow(200ms), optional: true)
-    process = start_command(command)
+    process = start_command(trim_ann)
     steps = each(1..=20)
     scenarios.wait(100ms * steps)
     if steps == 20 { expect process.exit_code() == 0 }  // So no part was left out.
@@ -799,8 +800,8 @@ fn move_out_of_box(name: Str) {
 
 test "a link out of the folder is refused, even from the folder above" with scenarios {
   with_tool(() => {
-    with_template = set_up_box()
-    command = each(with_template, "-d box ann", "-d box --list --all")
+    set_up_box()
+    command = each(trim_ann, "-d box ann", "-d box --list --all")
     name = each("quotas", "usage")
     move_out_of_box(name)
     before = read_file("other/{name}")
@@ -1108,7 +1109,7 @@ const varied_usage = """
 fn set_up_varied() {
   write_file("quotas", varied_quotas)
   write_file("usage", varied_usage)
-  write_file("lower", "space soft 3G\nspace hard 5G\nfiles soft 500\n")
+  write_file("shrink", "space soft 3G\nspace hard 5G\nfiles soft 500\n")
 }
 
 test "--list prints the chosen names and nothing else" with scenarios {
@@ -1172,7 +1173,7 @@ test "a list ends quietly if nobody reads it" with scenarios {
   })
 }
 
-const move_5g = "--where 'space soft = 5G' --except ed -t lower"
+const move_5g = "--where 'space soft = 5G' --except ed -t shrink"
 
 const move_5g_summary = """
   user cy
@@ -1199,7 +1200,7 @@ const move_5g_summary = """
 test "everyone on 5G is moved to 3G, with a total before the save" with scenarios {
   with_tool(() => {
     set_up_varied()
-    expect_refusal("--all --except edd -t lower", [
+    expect_refusal("--all --except edd -t shrink", [
       "user edd has no quota and no usage, so --except can't leave it out",
     ])
 
@@ -1243,20 +1244,23 @@ table Trouble   | exit_code: Int {
 
 // Returns a command that meets the trouble in box/.
 fn set_up_trouble(trouble: Trouble) -> Text {
-  command = set_up_box()
+  set_up_box()
   write_file("box/quotas.bak", sample_quotas + "# older\n")
   write_file("box/quotas.bak.new", "left by a crash")
   match trouble {
     :no_trouble => {}
-    :no_change => write_file("lower", "space soft 5G")
-    :unknown_name => return "{command} di"
-    :misfit => return "{command} bo"
+    :no_change => {
+      write_file("same", "space soft 5G")
+      return "-d box -t same ann"
+    }
+    :unknown_name => return "{trim_ann} di"
+    :misfit => return "{trim_ann} bo"
     :no_usage => {
       write_file("box/quotas", ann_in_grace)
       write_file("box/usage", "")
     }
     :bad_usage => write_file("box/usage", "user ann")
-    :no_folder => return "-d nowhere -t lower ann"
+    :no_folder => return "-d nowhere -t trim ann"
     :link_out => move_out_of_box("quotas")
     :linked_backup => {
       io.remove("box/quotas")
@@ -1264,7 +1268,7 @@ fn set_up_trouble(trouble: Trouble) -> Text {
     }
   }
 
-  command
+  trim_ann
 }
 
 test "a dry run changes nothing, and says and refuses what the real run does" with scenarios {
@@ -1284,17 +1288,17 @@ test "a dry run changes nothing, and says and refuses what the real run does" wi
 
 test "a dry run and a list only need permission to read" with scenarios {
   with_tool(() => {
-    command = set_up_box()
+    set_up_box()
     for name in ["quotas", "usage"] { file_details.chmod("box/{name}", 0o444) }
     file_details.chmod("box", 0o555)
     scenarios.main_host().edit_disk(disk => { disk.syncs_before_failure = 0 })
-    expect run_command("{command} --dry-run") == CommandResult { stdout: ann_summary + dry }
-    expect run_command("-d box -t lower --dry-run ann --except ann") == no_match
+    expect run_command("{trim_ann} --dry-run") == CommandResult { stdout: ann_summary + dry }
+    expect run_command("-d box -t trim --dry-run ann --except ann") == no_match
     expect run_command("-d box --list --where over") == CommandResult { stdout: "bo\n" }
 
     // The modes do stop a real run.
     scenarios.main_host().edit_disk(disk => { disk.syncs_before_failure = none })
-    expect run_command(command).stderr.contains("access is denied")
+    expect run_command(trim_ann).stderr.contains("access is denied")
   })
 }
 
@@ -1636,7 +1640,7 @@ fn damage_backup(damage: Damage) {
 
 test "only an undo needs a sound backup, and does even if nobody is chosen" with scenarios {
   with_tool(() => {
-    with_template = set_up_box()
+    set_up_box()
     damage = each(Damage.all)
     damage_backup(damage)
     names = names_in_box()
@@ -1647,8 +1651,8 @@ test "only an undo needs a sound backup, and does even if nobody is chosen" with
     expect read_file("box/quotas") == sample_quotas and names_in_box() == names
     expect run_command("-d box --list ann") == CommandResult { stdout: "ann\n" }
     expect run_command("-d box ann") == CommandResult { stdout: "No changes.\n" }
-    expect run_command("{with_template} --dry-run") == CommandResult { stdout: ann_summary + dry }
-    if damage != :folder { expect run_command(with_template).exit_code == 0 }
+    expect run_command("{trim_ann} --dry-run") == CommandResult { stdout: ann_summary + dry }
+    if damage != :folder { expect run_command(trim_ann).exit_code == 0 }
   })
 }
 
@@ -1912,7 +1916,7 @@ test "an undo is refused just if the backup is a copy and the older one isn't" w
 
 test "an undo doesn't read the older backup through a link out of the folder" with scenarios {
   with_tool(() => {
-    _ = set_up_box()
+    set_up_box()
     for name in ["quotas.bak", "quotas.bak.undo"] { write_file("box/{name}", sample_quotas) }
     move_out_of_box("quotas.bak.undo")
     expect_refusal("-d box --undo --all", [
@@ -2125,7 +2129,7 @@ fn run_with_meddling<T>(
 
 test "an undo doesn't save the limits of an outside file that's swapped in" with scenarios {
   with_tool(() => {
-    _ = set_up_box()
+    set_up_box()
     write_file("box/quotas", all_on_5g)
     write_file("box/quotas.bak", ann_on_6g)
     write_file("secret", ann_on_1k)
@@ -2145,7 +2149,7 @@ test "an undo doesn't save the limits of an outside file that's swapped in" with
 
 test "a list doesn't print the names in an outside file that's swapped in" with scenarios {
   with_tool(() => {
-    _ = set_up_box()
+    set_up_box()
     name = each("quotas", "usage")
     write_file("secret", io.read_text("box/{name}").replace("ann", "secret"))
     (outcome, _) = run_with_meddling("-d box --list --all", each(1..=30), () => {
@@ -2159,14 +2163,14 @@ test "a list doesn't print the names in an outside file that's swapped in" with 
 }
 
 // Each of these reads the files in box/, and begins no grace period.
-table Reader   | arguments: Str           | is_undo: Bool | saves: Bool {
-  list         | "--list --all"           | false         | false
-  by_hand      | "ann"                    | false         | true
-  try_by_hand  | "--dry-run ann"          | false         | false
-  template     | "-t lower ann"           | false         | true
-  try_template | "-t lower --dry-run ann" | false         | false
-  undo         | "--undo ann"             | true          | true
-  try_undo     | "--undo --dry-run ann"   | true          | false
+table Reader   | arguments: Str          | is_undo: Bool | saves: Bool {
+  list         | "--list --all"          | false         | false
+  by_hand      | "ann"                   | false         | true
+  try_by_hand  | "--dry-run ann"         | false         | false
+  template     | "-t trim ann"           | false         | true
+  try_template | "-t trim --dry-run ann" | false         | false
+  undo         | "--undo ann"            | true          | true
+  try_undo     | "--undo --dry-run ann"  | true          | false
 }
 
 // What's replaced by a link out of the folder. Except with `file`, the file is in box/sub/, and is
@@ -2177,7 +2181,7 @@ type Swap = file | second_link | subfolder | linked_file
 fn set_up_swap(name: Str, swap: Swap) {
   for folder in ["box", "seen"] { io.remove_tree("./{folder}", durable: false) }
   type_in_editor(["soft   5G => soft 4.5G"])
-  _ = set_up_box()
+  set_up_box()
   write_file("box/quotas", all_on_5g)
   write_file("box/quotas.bak", if name == "quotas.bak.undo" { all_on_5g } else { ann_on_6g })
   write_file("box/quotas.bak.undo", all_on_5g)
@@ -2248,7 +2252,7 @@ test "whenever a link is made, a command goes by the folder's files or names it"
 
 test "a failed save never puts back a copy of an outside file as the backup" with scenarios {
   with_tool(() => {
-    command = set_up_box()
+    set_up_box()
     write_file("box/quotas.bak", "older")
     write_file("secret", "secret")
     scenarios.main_host().edit_disk(disk => {
@@ -2257,7 +2261,7 @@ test "a failed save never puts back a copy of an outside file as the backup" wit
     })
 
     n = each(1..=100)
-    (outcome, meddled) = run_with_meddling(command, n, () => {
+    (outcome, meddled) = run_with_meddling(trim_ann, n, () => {
       scenarios.main_host().edit_disk(disk => { disk.supports_links = true })
       if io.exists("box/quotas.bak") { io.rename("box/quotas.bak", "moved") }  // It frees no room.
       swap_in_link("box/quotas.bak", "../secret")
@@ -2275,7 +2279,7 @@ test "a failed save never puts back a copy of an outside file as the backup" wit
 
 test "a link that's swapped in is followed if it stays inside the folder" with scenarios {
   with_tool(() => {
-    _ = set_up_box()
+    set_up_box()
     name = each("quotas", "usage")
     write_file("box/real", io.read("box/{name}"))
     (outcome, _) = run_with_meddling("-d box --list --all", each(1..=30), () => {
@@ -2288,7 +2292,7 @@ test "a link that's swapped in is followed if it stays inside the folder" with s
 
 test "a link that stays inside, but leads to no file, is refused by its own name" with scenarios {
   with_tool(() => {
-    _ = set_up_box()
+    set_up_box()
     (target, message) = each(
       ("nothing", "no such file or folder"),
       ("usage", "the path or the operation is invalid"),
@@ -2308,34 +2312,32 @@ fn template_link_message(path: Str) -> Text {
 
 test "a template in the folder can't be a link out of it" with scenarios {
   with_tool(() => {
-    _ = set_up_box()
+    set_up_box()
     write_file("secret", "space soft 1K\n")
-    swap_in_link("box/lower", "../secret")
-    expect_refusal("-d box -t box/lower ann", [template_link_message("box/lower")])
+    swap_in_link("box/trim", "../secret")
+    expect_refusal("-d box -t box/trim ann", [template_link_message("box/trim")])
     expect read_file("box/quotas") == sample_quotas
   })
 }
 
 // Ways to name a template, each with a name in box/ that a link can replace to lead it into far/.
-table Naming      | path: Str             | swapped: Str    | target: Str {
-  in_folder       | "box/lower"           | "box/lower"     | "../far/lower"
-  in_subfolder    | "box/sub/lower"       | "box/sub"       | "../far/sub"
-  by_inner_link   | "box/inner"           | "box/sub/lower" | "../../far/lower"
-  by_link_to_box  | "via/lower"           | "box/lower"     | "../far/lower"
-  by_outside_link | "students"            | "box/lower"     | "../far/lower"
-  up_from_sub     | "box/sub/../lower"    | "box/sub"       | "../far/sub"
-  out_through_sub | "box/sub/../../lower" | "box/sub"       | "../far/sub/sub"
+table Naming      | path: Str            | swapped: Str   | target: Str {
+  in_folder       | "box/trim"           | "box/trim"     | "../far/trim"
+  in_subfolder    | "box/sub/trim"       | "box/sub"      | "../far/sub"
+  by_inner_link   | "box/inner"          | "box/sub/trim" | "../../far/trim"
+  by_link_to_box  | "via/trim"           | "box/trim"     | "../far/trim"
+  by_outside_link | "students"           | "box/trim"     | "../far/trim"
+  up_from_sub     | "box/sub/../trim"    | "box/sub"      | "../far/sub"
+  out_through_sub | "box/sub/../../trim" | "box/sub"      | "../far/sub/sub"
 }
 
 test "whenever a link is made in the folder, it leads to no outside template" with scenarios {
   with_tool(() => {
-    _ = set_up_box()
-    for folder in ["box", "box/sub"] { write_file("{folder}/lower", io.read("lower")) }
-    for folder in ["far", "far/sub", "far/sub/sub"] {
-      write_file("{folder}/lower", "space soft 1K")
-    }
+    set_up_box()
+    for folder in ["box", "box/sub"] { write_file("{folder}/trim", io.read("trim")) }
+    for folder in ["far", "far/sub", "far/sub/sub"] { write_file("{folder}/trim", "space soft 1K") }
 
-    for (path, target) in [("via", "box"), ("students", "box/lower"), ("box/inner", "sub/lower")] {
+    for (path, target) in [("via", "box"), ("students", "box/trim"), ("box/inner", "sub/trim")] {
       swap_in_link(path, target)
     }
 
