@@ -76,6 +76,33 @@ fn expect_refusal(arguments: Str, messages: [Str]) {
   expect read_file("quotas") == before and read_file("quotas.bak") is none
 }
 
+fn outcome_of(process: scenarios.HostProcess) -> CommandResult {
+  exit_code = process.wait_for_exit(5m) else panic("the command didn't end")
+  CommandResult { exit_code, stdout: process.stdout(), stderr: process.stderr() }
+}
+
+// Starts the command while the test holds the lock. It calls `meanwhile` after `delay`, and then
+// lets go.
+fn start_behind_lock(arguments: Str, delay: Duration, meanwhile: fn()) -> scenarios.HostProcess {
+  _lock = io.lock("./")
+  process = start_command(arguments)
+  scenarios.wait(delay)
+  meanwhile()
+  process
+}
+
+fn run_behind_lock(arguments: Str, delay: Duration, meanwhile: fn()) -> CommandResult {
+  outcome_of(start_behind_lock(arguments, delay, meanwhile))
+}
+
+// Runs the command, and calls `meanwhile` while its editor is open for the first time.
+fn run_with_editor_open(arguments: Str, meanwhile: fn()) -> CommandResult {
+  process = start_command(arguments)
+  scenarios.wait(30s)
+  meanwhile()
+  outcome_of(process)
+}
+
 test "a template changes each user that's named" with scenarios {
   with_tool(() => {
     expect run_command("--template tight ann bo cy ann") == CommandResult {
@@ -472,10 +499,7 @@ fn draft_of(outcome: CommandResult) -> Text {
 // Lowers ann's soft level to 3G in the editor, and calls `meanwhile` while that's open.
 fn lower_ann_during(meanwhile: fn()) -> CommandResult {
   type_in_editor(["soft   5G => soft 3G"])
-  process = start_command("ann bo")
-  scenarios.wait(30s)
-  meanwhile()
-  outcome_of(process)
+  run_with_editor_open("ann bo", meanwhile)
 }
 
 test "a change to another user while the editor is open is kept" with scenarios {
@@ -583,23 +607,24 @@ test "two people who make the same change both succeed" with scenarios {
 test "a conflict over one user saves nothing for the others" with scenarios {
   with_tool(() => {
     type_in_editor(["soft   5G => soft 3G\nhard   3G => hard 4G"])
-    process = start_command("ann bo")
-    scenarios.wait(30s)
-    expect run_command("-t tight {each("ann", "bo")}").exit_code == 0
-    theirs = read_file("quotas")
-    expect process.wait_for_exit(5m) == 1
-    expect read_file("quotas") == theirs
+    var theirs: Text? = none
+    outcome = run_with_editor_open("ann bo", () => {
+      expect run_command("-t tight {each("ann", "bo")}").exit_code == 0
+      theirs = read_file("quotas")
+    })
+
+    expect outcome.exit_code == 1 and read_file("quotas") == theirs
   })
 }
 
 test "every user who's in conflict is named" with scenarios {
   with_tool(() => {
     type_in_editor(["soft   1000 => soft 900"])
-    process = start_command("ann bo")
-    scenarios.wait(30s)
-    expect run_command("-t tight ann bo").exit_code == 0
-    expect process.wait_for_exit(5m) == 1
-    expect ["ann", "bo"].all(name => process.stderr().contains("limits of user {name} meanwhile"))
+    outcome =
+      run_with_editor_open("ann bo", () => { expect run_command("-t tight ann bo").exit_code == 0 })
+
+    expect outcome.exit_code == 1
+    expect ["ann", "bo"].all(name => outcome.stderr.contains("limits of user {name} meanwhile"))
   })
 }
 
@@ -1040,12 +1065,11 @@ test "a bad test is quoted before any file is read" with scenarios {
 
 test "a template chooses by the files as they are once it has the lock" with scenarios {
   with_tool(() => {
-    lock = io.lock("./")
-    process = start_command("--where over -t tight")
-    scenarios.wait(1m)
-    write_file("usage", "user ann 5.5G 800\nuser bo 1G 10\n")
-    _ = take lock
-    expect process.wait_for_exit(5m) == 0
+    outcome = run_behind_lock("--where over -t tight", 1m, () => {
+      write_file("usage", "user ann 5.5G 800\nuser bo 1G 10\n")
+    })
+
+    expect outcome.exit_code == 0
     expect line_of("user ann").contains("space 1.5G") and line_of("user bo").contains("space 1G")
   })
 }
@@ -1054,12 +1078,8 @@ test "grace that runs out during a wait for the lock has expired" with scenarios
   with_tool(() => {
     write_file("quotas", "user bo space 1G 3G 30s 2027-03-01T09:00:00Z files 1000 2000 7d -\n")
     expect run_command("--where expired -t tight") == no_match
-    lock = io.lock("./")
-    process = start_command("--where expired -t tight")
-    scenarios.wait(1m)
-    _ = take lock
-    expect process.wait_for_exit(5m) == 0
-    expect process.stdout().contains("ran out 2027-03-01T09:00:30Z")
+    outcome = run_behind_lock("--where expired -t tight", 1m, () => {})
+    expect outcome.exit_code == 0 and outcome.stdout.contains("ran out 2027-03-01T09:00:30Z")
     expect line_of("user bo").contains("space 1.5G")
   })
 }
@@ -1067,10 +1087,11 @@ test "grace that runs out during a wait for the lock has expired" with scenarios
 test "the editor chooses when it opens, and saves for someone who no longer passes" with scenarios {
   with_tool(() => {
     type_in_editor(["soft   1000 => soft 900"])
-    process = start_command("--where over")
-    scenarios.wait(30s)
-    write_file("usage", "user ann 5.5G 800\nuser bo 1G 10\n")
-    expect process.wait_for_exit(5m) == 0
+    outcome = run_with_editor_open("--where over", () => {
+      write_file("usage", "user ann 5.5G 800\nuser bo 1G 10\n")
+    })
+
+    expect outcome.exit_code == 0
     expect read_file("seen/1") is some(seen) and not seen.contains("user ann")
     expect line_of("user ann").contains("files 1000") and line_of("user bo").contains("files 900")
   })
@@ -1155,13 +1176,9 @@ test "a name that's in neither file is refused even if it would fail a test" wit
 
 test "a list waits for a program that's writing the quota file" with scenarios {
   with_tool(() => {
-    lock = io.lock("./")
     write_file("quotas", "")
-    process = start_command("--list --where over")
-    scenarios.wait(5s)
-    write_file("quotas", sample_quotas)
-    _ = take lock
-    expect process.wait_for_exit(5m) == 0 and process.stdout() == "bo\n"
+    outcome = run_behind_lock("--list --where over", 5s, () => write_file("quotas", sample_quotas))
+    expect outcome.exit_code == 0 and outcome.stdout == "bo\n"
   })
 }
 
@@ -1315,12 +1332,12 @@ test "a dry run with the editor keeps the text" with scenarios {
 test "a dry run with the editor goes by the files once that has closed" with scenarios {
   with_tool(() => {
     type_in_editor(["soft   5G => soft 3G"])
-    process = start_command("--dry-run ann")
-    scenarios.wait(30s)
-    expect run_command("-t tight ann").exit_code == 0
-    expect process.wait_for_exit(5m) == 1 and process.stdout() == ""
-    expect process.stderr().starts_with("editquota: somebody else changed the limits of user ann")
-    expect kept_text(process.stderr()).contains("soft 3G")
+    outcome = run_with_editor_open("--dry-run ann", () => {
+      expect run_command("-t tight ann").exit_code == 0
+    })
+
+    expect outcome.stdout == "" and draft_of(outcome).contains("soft 3G")
+    expect outcome.stderr.starts_with("editquota: somebody else changed the limits of user ann")
   })
 }
 
@@ -1355,6 +1372,9 @@ data Holding { soft: Small?, days: Small, started_days_ago: Small?, used: Small 
 data Person { holdings: [Holding; 2], has_record: Bool, has_usage: Bool, is_excepted: Bool }
 type People = List<Person> where it.size <= 6
 
+// The models count an unlimited level as this, which is above every Small.
+const unlimited_level = 99
+
 table Relation | symbol: Str | signs: [Bool; 3] {  // Whether it holds for below, equal and above.
   equal        | "="         | [false, true, false]
   unequal      | "!="        | [true, false, true]
@@ -1384,13 +1404,13 @@ fn Person.passes(self, rule: Rule) -> Bool {
   if not @has_record { held.soft = none }
   if not @has_usage and rule.subject is not :soft | :grace { return false }
   difference = match rule.subject {
-    :soft => (held.soft else 99) - rule.value
+    :soft => (held.soft else unlimited_level) - rule.value
     :grace => (if @has_record { held.days } else { 7 }) - rule.value
     :used => held.used - rule.value
     :quarters_used => held.used * 4 - rule.value * (held.soft else return false)
-    :over => return held.used > (held.soft else 99)
-    :expired =>
-      return held.used > (held.soft else 99) and (held.started_days_ago else -1) >= held.days
+    :over => return held.used > (held.soft else unlimited_level)
+    :expired => return held.used > (held.soft else unlimited_level)
+      and (held.started_days_ago else -1) >= held.days
   }
 
   rule.relation.signs[difference.sign() + 1]
@@ -1663,12 +1683,11 @@ test "an undo reads the backup once it has the lock" with scenarios {
       write_file("quotas.bak", sample_quotas.replace("5G 6G", "6G 6G"))
     }
 
-    lock = io.lock("./")
-    process = start_command("--undo ann {option}")
-    scenarios.wait(1m)
-    write_file("quotas.bak", sample_quotas.replace("5G 6G", "4.5G 6G"))
-    _ = take lock
-    expect process.wait_for_exit(5m) == 0 and process.stdout() == ann_summary + last_line
+    outcome = run_behind_lock("--undo ann {option}", 1m, () => {
+      write_file("quotas.bak", sample_quotas.replace("5G 6G", "4.5G 6G"))
+    })
+
+    expect outcome.exit_code == 0 and outcome.stdout == ann_summary + last_line
   })
 }
 
@@ -1688,11 +1707,6 @@ fn set_up_three(quotas: Str) {
   write_file("lower", "space soft 3G\n")
 }
 
-fn outcome_of(process: scenarios.HostProcess) -> CommandResult {
-  exit_code = process.wait_for_exit(5m) else panic("the command didn't end")
-  CommandResult { exit_code, stdout: process.stdout(), stderr: process.stderr() }
-}
-
 const saved_meanwhile = CommandResult {
   exit_code: 1,
   stderr: "editquota: somebody else saved meanwhile, so nothing was changed\n",
@@ -1702,14 +1716,13 @@ test "an undo that waits for somebody else's save doesn't take it back" with sce
   with_tool(() => {
     set_up_three(ann_on_3g)
     write_file("quotas.bak", all_on_5g)
-    lock = io.lock("./")
-    process = start_command("--undo --all")
-    scenarios.wait(5s)
     theirs = ann_on_3g.replace("bo space 5G", "bo space 6G")
-    io.save("quotas.bak", ann_on_3g)
-    io.save("quotas", theirs)
-    _ = take lock
-    expect outcome_of(process) == saved_meanwhile
+    outcome = run_behind_lock("--undo --all", 5s, () => {
+      io.save("quotas.bak", ann_on_3g)
+      io.save("quotas", theirs)
+    })
+
+    expect outcome == saved_meanwhile
     expect read_file("quotas") == theirs and read_file("quotas.bak") == ann_on_3g
   })
 }
@@ -1749,20 +1762,19 @@ fn Deed.perform(self, turn: Int) {
 
 // Runs the command while the lock's holder does these things. If it's refused, it has to leave the
 // files as the holder did.
-fn run_behind(deeds: [Deed], arguments: Str) -> CommandResult {
+fn run_behind_deeds(deeds: [Deed], arguments: Str) -> CommandResult {
   set_up_three(ann_on_3g)
   write_file("quotas.bak", all_on_5g)
-  lock = io.lock("./")
-  process = start_command(arguments)
-  scenarios.wait(1s)
-  for turn, deed in deeds {
-    deed.perform(turn)
-    scenarios.wait(1s)
-  }
+  var theirs: (Text?, Text?) = (none, none)
+  outcome = run_behind_lock(arguments, 1s, () => {
+    for turn, deed in deeds {
+      deed.perform(turn)
+      scenarios.wait(1s)
+    }
 
-  theirs = (read_file("quotas"), read_file("quotas.bak"))
-  _ = take lock
-  outcome = outcome_of(process)
+    theirs = (read_file("quotas"), read_file("quotas.bak"))
+  })
+
   if outcome.exit_code != 0 {
     expect (read_file("quotas"), read_file("quotas.bak")) == theirs
   }
@@ -1788,14 +1800,14 @@ test "an undo is refused if quotas is written while it waits, and otherwise acts
     set_up_three(ann_on_3g)
     write_file("quotas.bak", all_on_5g)
     at_once = run_command(arguments)
-    expect run_behind(deeds, arguments)
+    expect run_behind_deeds(deeds, arguments)
       == if deeds.any(deed => deed.writes_quotas) { saved_meanwhile } else { at_once }
   })
 }
 
 test "an undo is refused after two saves that leave both files with the same bytes" with scenarios {
   with_tool(() => {
-    expect run_behind([:undo, :undo], "--undo --all") == saved_meanwhile
+    expect run_behind_deeds([:undo, :undo], "--undo --all") == saved_meanwhile
     expect read_file("quotas") == ann_on_3g and read_file("quotas.bak") == all_on_5g
   })
 }
@@ -1929,13 +1941,11 @@ test "the editor opens everyone once the lock's holder has finished writing" wit
   with_tool(() => {
     set_up_three(all_on_5g.lines()[0] + "\n")
     type_in_editor(["soft   5G => soft 3G"])
-    lock = io.lock("./")
-    process = start_command("--where 'space soft = 5G'")
-    scenarios.wait(5s)
-    write_file("quotas", all_on_5g)
-    _ = take lock
+    outcome =
+      run_behind_lock("--where 'space soft = 5G'", 5s, () => { write_file("quotas", all_on_5g) })
+
     total = "Total: chosen 3, changed 3, grace begins 3, grace ran out 0, above hard 0\n"
-    expect outcome_of(process).stdout.ends_with(total + saved)
+    expect outcome.stdout.ends_with(total + saved)
     expect ["ann", "bo", "cy"].all(name => line_of("user {name}").contains("space 3G 6G"))
   })
 }
@@ -1962,28 +1972,20 @@ test "no command goes by a half-written quota file, or holds the lock in the edi
     undisturbed = run_command(arguments)
 
     set_up_three(all_on_5g[..written])
-    lock = io.lock("./")
-    process = start_command(arguments)
-    scenarios.wait(5s)
-    write_file("quotas", all_on_5g)
-    _ = take lock
+    process = start_behind_lock(arguments, 5s, () => write_file("quotas", all_on_5g))
     scenarios.wait(30s)
     expect read_file("seen/2") == read_file("seen/1") and io.lock("./", 0s) succeeds
     expect outcome_of(process).stdout == undisturbed.stdout and process.exit_code() == 0
   })
 }
 
-// Gives ann and bo other limits in the backup. Going back to them begins no grace period.
-fn write_older_backup() -> Text {
-  older = sample_quotas.replace("files 1000 2000", "files 900 2000")
-  write_file("quotas.bak", older)
-  older
-}
+// It has other limits for ann and bo. Going back to them begins no grace period.
+const older_backup = sample_quotas.replace("files 1000 2000", "files 900 2000")
 
 test "an undo and another save at once act as if one ran after the other" with scenarios {
   set_time_limit(120s)
   with_tool(() => {
-    _ = write_older_backup()
+    write_file("quotas.bak", older_backup)
     write_file("patient", "files grace 30d")
     (first, second) = each(
       ("--undo --all", "--undo ann"),
@@ -1998,10 +2000,10 @@ test "an undo and another save at once act as if one ran after the other" with s
 
 test "an undo on a full disk can be tried again" with scenarios {
   with_tool(() => {
-    older = write_older_backup()
+    write_file("quotas.bak", older_backup)
     scenarios.main_host().edit_disk(disk => { disk.free_bytes = each(0, sample_quotas.size + 10) })
     expect run_command("--undo --all").stderr.contains("the disk is full, so nothing was changed")
-    expect read_file("quotas") == sample_quotas and read_file("quotas.bak") == older
+    expect read_file("quotas") == sample_quotas and read_file("quotas.bak") == older_backup
 
     scenarios.main_host().edit_disk(disk => { disk.free_bytes = 1_000_000 })
     expect run_command("--undo --all").exit_code == 0 and line_of("user bo").contains("files 900")
@@ -2080,9 +2082,9 @@ test "an undo and its dry run agree with a model of the rules" (
         (values, start) = on_record(name, resource)
         used = if person.has_usage { person.holdings[resource].used } else { 0 }
         expect values == wanted
-        if used <= (wanted.0 else 99) {
+        if used <= (wanted.0 else unlimited_level) {
           expect start is none
-        } else if used > (was.0 else 99) and old_start is not none {
+        } else if used > (was.0 else unlimited_level) and old_start is not none {
           expect start == old_start
         } else {
           expect start is some(at) and began <= at <= Clock.now() + 1s
