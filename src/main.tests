@@ -1,4 +1,5 @@
-// These tests run the real main on a simulated machine.
+// Runs the real main on a simulated machine, for the tests in scenes/, which has a file for each
+// subject.
 import exec { Script }
 import file_details
 import io
@@ -12,9 +13,11 @@ import server/scenarios {
   start_command, write_file,
 }
 import ./helpers { sample_quotas, sample_usage }
-
-const saved = "Saved. The old quota file is in ./quotas.bak.\n"
-const dry = "Dry run: nothing was saved.\n"
+import ./scenes/set_ups {
+  Small, all_on_5g, ann_in_grace, ann_on_3g, ann_put_back, ann_summary, bo_within, box_files, dry,
+  move_out_of_box, names_in_box, no_match, no_usage_message, saved, set_up_box, set_up_three,
+  trim_ann,
+}
 
 // Plays the editor, which takes a minute. When it's opened for the nth time, it copies the text to
 // seen/n, and follows the lines of keys/n, which are `OLD => NEW`, `quit with an error` or
@@ -48,11 +51,12 @@ fn fake_editor(_program: Str) -> u8 {
   0
 }
 
-fn type_in_editor(rounds: [Str]) {
+pub fn type_in_editor(rounds: [Str]) {
   for index, keys in rounds { write_file("keys/{index + 1}", keys) }
 }
 
-fn with_tool(scene: fn()) {
+// The machine starts with the sample files, and the template `tight`.
+pub fn with_tool(scene: fn()) {
   scenarios.run(
     main,
     autostart: false,
@@ -63,27 +67,42 @@ fn with_tool(scene: fn()) {
   )
 }
 
-fn line_of(account: Str) -> Text {
+pub fn line_of(account: Str) -> Text {
   quotas = read_file("quotas") else panic("the quota file is gone")
   quotas.lines().first_where(line => line.starts_with("{account} ")) else ""
 }
 
 // Expects the command to fail with these messages, and to write nothing.
-fn expect_refusal(arguments: Str, messages: [Str]) {
+pub fn expect_refusal(arguments: Str, messages: [Str]) {
   before = read_file("quotas")
   stderr = messages.map(message => "editquota: {message}\n").join("")
   expect run_command(arguments) == CommandResult { exit_code: 1, stderr }
   expect read_file("quotas") == before and read_file("quotas.bak") is none
 }
 
-fn outcome_of(process: scenarios.HostProcess) -> CommandResult {
+pub fn outcome_of(process: scenarios.HostProcess) -> CommandResult {
   exit_code = process.wait_for_exit(5m) else panic("the command didn't end")
   CommandResult { exit_code, stdout: process.stdout(), stderr: process.stderr() }
 }
 
+// The text that these messages say has been kept.
+pub fn kept_text(stderr: Str) -> Text {
+  (_, some(path)) = stderr.cut_text("editquota: your text is in ") else return ""
+  read_file(path.trim()) else ""
+}
+
+pub fn draft_of(outcome: CommandResult) -> Text {
+  expect outcome.exit_code == 1
+  kept_text(outcome.stderr)
+}
+
 // Starts the command while the test holds the lock. It calls `meanwhile` after `delay`, and then
 // lets go.
-fn start_behind_lock(arguments: Str, delay: Duration, meanwhile: fn()) -> scenarios.HostProcess {
+pub fn start_behind_lock(
+  arguments: Str,
+  delay: Duration,
+  meanwhile: fn(),
+) -> scenarios.HostProcess {
   _lock = io.lock("./")
   process = start_command(arguments)
   scenarios.wait(delay)
@@ -91,16 +110,30 @@ fn start_behind_lock(arguments: Str, delay: Duration, meanwhile: fn()) -> scenar
   process
 }
 
-fn run_behind_lock(arguments: Str, delay: Duration, meanwhile: fn()) -> CommandResult {
+pub fn run_behind_lock(arguments: Str, delay: Duration, meanwhile: fn()) -> CommandResult {
   outcome_of(start_behind_lock(arguments, delay, meanwhile))
 }
 
 // Runs the command, and calls `meanwhile` while its editor is open for the first time.
-fn run_with_editor_open(arguments: Str, meanwhile: fn()) -> CommandResult {
+pub fn run_with_editor_open(arguments: Str, meanwhile: fn()) -> CommandResult {
   process = start_command(arguments)
   scenarios.wait(30s)
   meanwhile()
   outcome_of(process)
+}
+
+// Lowers ann's soft level to 3G in the editor, and calls `meanwhile` while that's open.
+pub fn lower_ann_during(meanwhile: fn()) -> CommandResult {
+  type_in_editor(["soft   5G => soft 3G"])
+  run_with_editor_open("ann bo", meanwhile)
+}
+
+// Starts the command, and takes the lock a second later.
+pub fn lock_once_editor_opens(arguments: Str) -> (scenarios.HostProcess, io.Lock) {
+  process = start_command(arguments)
+  scenarios.wait(1s)
+  expect read_file("seen/1") is not none
+  (process, io.lock("./", 0s))
 }
 
 test "a template changes each user that's named" with scenarios {
@@ -206,13 +239,6 @@ test "every unknown name and every bad line of a template is reported" with scen
       "loose:1: for user bo, space hard (3G) is below space soft (7G)",
     ])
   })
-}
-
-const ann_in_grace = "user ann space 5G 9G 7d 2020-01-03T09:00:00Z files 1000 2000 7d -\n"
-const bo_within = "user bo space 5G 9G 7d - files 1000 2000 7d -\n"
-
-fn no_usage_message(account: Str) -> Text {
-  "{account} has a grace start but no line in usage, so nothing was changed"
 }
 
 test "a limit with a grace start can't be changed without a line in usage" with scenarios {
@@ -485,23 +511,6 @@ test "if the reopened editor fails, the text that it last saved is kept" with sc
   })
 }
 
-// The text that these messages say has been kept.
-fn kept_text(stderr: Str) -> Text {
-  (_, some(path)) = stderr.cut_text("editquota: your text is in ") else return ""
-  read_file(path.trim()) else ""
-}
-
-fn draft_of(outcome: CommandResult) -> Text {
-  expect outcome.exit_code == 1
-  kept_text(outcome.stderr)
-}
-
-// Lowers ann's soft level to 3G in the editor, and calls `meanwhile` while that's open.
-fn lower_ann_during(meanwhile: fn()) -> CommandResult {
-  type_in_editor(["soft   5G => soft 3G"])
-  run_with_editor_open("ann bo", meanwhile)
-}
-
 test "a change to another user while the editor is open is kept" with scenarios {
   with_tool(() => {
     expect lower_ann_during(() => { expect run_command("-t tight bo").exit_code == 0 }).exit_code
@@ -533,14 +542,6 @@ test "if the text can't be kept, the message says why" with scenarios {
       and not_kept.ends_with(": the disk is full")
     expect read_file("quotas") == sample_quotas
   })
-}
-
-// Starts the command, and takes the lock a second later.
-fn lock_once_editor_opens(arguments: Str) -> (scenarios.HostProcess, io.Lock) {
-  process = start_command(arguments)
-  scenarios.wait(1s)
-  expect read_file("seen/1") is not none
-  (process, io.lock("./", 0s))
 }
 
 test "Ctrl-C while waiting for the lock keeps the text" with scenarios {
@@ -702,19 +703,6 @@ test "neither a slow backup nor a wait for the lock is spent from the grace" wit
   })
 }
 
-// A command for `set_up_box`, and what it prints. It begins no grace period.
-const trim_ann = "-d box -t trim ann"
-const ann_summary = "user ann\n  space soft: 5G -> 4.5G\n"
-
-fn names_in_box() -> List<Text> { io.list_names("box") }
-
-// Gives box/ the sample files. The template `trim` is outside it.
-fn set_up_box() {
-  write_file("box/quotas", sample_quotas)
-  write_file("box/usage", sample_usage)
-  write_file("trim", "space soft 4.5G\n")
-}
-
 test "with room for the backup but not for the new file, the older backup stays" with scenarios {
   with_tool(() => {
     set_up_box()
@@ -746,11 +734,6 @@ test "if the backup is a folder, nothing is changed or left behind" with scenari
       stderr: "editquota: box/quotas.bak: it's a folder, so nothing was changed\n",
     }
   })
-}
-
-// What each name in box/ holds.
-fn box_files() -> Map<Text, Text?> {
-  Map.of(names_in_box(), name => (name, read_file("box/{name}")))
 }
 
 // Expects `trim_ann` to have made its edit and a backup, or else to have left
@@ -816,13 +799,6 @@ test "whenever a signal stops a save, it's made or the folder is as it was" with
   })
 }
 
-// Moves a file from box/ to other/, and leaves a link.
-fn move_out_of_box(name: Str) {
-  io.make_folders("other")
-  io.rename("box/{name}", "other/{name}")
-  file_details.make_symlink_below(io.Folder.open_to_edit("."), "box/{name}", "../other/{name}")
-}
-
 test "a link out of the folder is refused, even from the folder above" with scenarios {
   with_tool(() => {
     set_up_box()
@@ -860,7 +836,6 @@ test "whatever fails, the quota file is the old one or the new one" with scenari
   })
 }
 
-type Small = Int where 0 <= it <= 4
 type Step = use(Small) | set(soft: Small, hard: Small?)
 type Steps = List<Step> where it.size <= 8
 
@@ -907,8 +882,6 @@ test "a series of edits agrees with a model of the spec" (steps: Steps) with sce
     }
   })
 }
-
-const no_match = CommandResult { stdout: "No accounts match.\n" }
 
 test "--all edits everyone who isn't excepted, and only they can refuse it" with scenarios {
   with_tool(() => {
@@ -1369,6 +1342,7 @@ test "a dry run doesn't put the editor's text in the quota folder" with scenario
 // One resource of one user, in a world whose users are u0, u1 and so on. A `soft` of none is
 // unlimited. Grace lasts `days`, and a start on record is that many days and an hour ago.
 data Holding { soft: Small?, days: Small, started_days_ago: Small?, used: Small }
+
 data Person { holdings: [Holding; 2], has_record: Bool, has_usage: Bool, is_excepted: Bool }
 type People = List<Person> where it.size <= 6
 
@@ -1486,13 +1460,6 @@ test "a list, a dry run and the real run all agree with a model of the rules" (
     }
   })
 }
-
-const ann_put_back = """
-  user ann
-    space soft: 3G -> 5G
-    space: 4G in use, within the soft level, so grace is cleared
-
-  """
 
 const di_put_back = "user di\n  space soft: 3G -> unlimited\n"
 const di_lowered = "user di\n  space soft: unlimited -> 3G\n"
@@ -1689,22 +1656,6 @@ test "an undo reads the backup once it has the lock" with scenarios {
 
     expect outcome.exit_code == 0 and outcome.stdout == ann_summary + last_line
   })
-}
-
-const all_on_5g = """
-  user ann space 5G 6G 7d - files 1000 2000 7d -
-  user bo space 5G 6G 7d - files 1000 2000 7d -
-  user cy space 5G 6G 7d - files 1000 2000 7d -
-
-  """
-
-const ann_on_3g =
-  all_on_5g.replace("ann space 5G 6G 7d -", "ann space 3G 6G 7d 2027-01-03T09:00:00Z")
-
-fn set_up_three(quotas: Str) {
-  write_file("quotas", quotas)
-  write_file("usage", "user ann 4G 800\nuser bo 4G 800\nuser cy 4G 800\n")
-  write_file("lower", "space soft 3G\n")
 }
 
 const saved_meanwhile = CommandResult {
