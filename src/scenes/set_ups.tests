@@ -47,6 +47,9 @@ pub const all_on_5g = """
 
   """
 
+pub const ann_on_6g = all_on_5g.replace("ann space 5G", "ann space 6G")
+pub const ann_on_1k = all_on_5g.replace("ann space 5G", "ann space 1K")
+
 pub const ann_on_3g =
   all_on_5g.replace("ann space 5G 6G 7d -", "ann space 3G 6G 7d 2027-01-03T09:00:00Z")
 
