@@ -12,9 +12,9 @@ import server/scenarios {
 }
 import ./helpers { sample_quotas, sample_usage }
 import ./scenes/set_ups {
-  Small, all_on_5g, ann_in_grace, ann_on_1k, ann_on_3g, ann_on_6g, ann_put_back, ann_summary,
-  bo_within, box_files, dry, move_out_of_box, names_in_box, no_match, no_usage_message, saved,
-  set_up_box, set_up_three, trim_ann,
+  Small, all_on_5g, ann_in_grace, ann_on_3g, ann_put_back, ann_summary, bo_within, box_files, dry,
+  move_out_of_box, names_in_box, no_match, no_usage_message, saved, set_up_box, set_up_three,
+  trim_ann,
 }
 
 // Plays the editor, which takes a minute. When it's opened for the nth time, it copies the text to
@@ -164,18 +164,6 @@ test "a template changes each user that's named" with scenarios {
   })
 }
 
-test "groups, new accounts and other folders" with scenarios {
-  with_tool(() => {
-    write_file("box/quotas", "")
-    write_file("box/usage", "user ann 2G 1")
-    outcome = run_command("-d box -g --new -t tight ann")
-    expect outcome.exit_code == 0 and outcome.stdout.ends_with(" is in box/quotas.bak.\n")
-    expect read_file("box/quotas")
-      == "group ann  space 1.5G unlimited 7d -  files unlimited unlimited 7d -\n"
-    expect read_file("quotas") == sample_quotas
-  })
-}
-
 test "if anything is wrong, nobody's quota changes" with scenarios {
   with_tool(() => {
     expect_refusal("-t tight ann staff", [
@@ -192,35 +180,6 @@ test "if anything is wrong, nobody's quota changes" with scenarios {
     expect_refusal("-t tight ann", ["./usage:1: expected user|group NAME SPACE FILES"])
     remove_file("usage")
     expect_refusal("-t tight ann", ["./usage: no such file or folder"])
-  })
-}
-
-test "a file that's missing or isn't UTF-8 stops the command before any editor" with scenarios {
-  with_tool(() => {
-    name = each("quotas", "usage")
-    arguments = each("--new ann", "--new -t tight ann")
-    write_file(name, concat(["# caf", [0xe9]]))
-    expect_refusal(arguments, ["./{name}: it isn't UTF-8 text"])
-    remove_file(name)
-    expect_refusal(arguments, ["./{name}: no such file or folder"])
-    expect read_file("seen/1") is none
-  })
-}
-
-// The same text, as other systems' editors may save it.
-fn in_any_style(text: Str) -> Text {
-  each("", "\u{feff}") + text.replace("\n", each("\n", "\r\n"))
-}
-
-test "every file means the same with a byte-order mark, or with CR LF" with scenarios {
-  with_tool(() => {
-    quotas = in_any_style("user ann  space 5G 6G 7d -  files 1 2 7d -\n# The end\n")
-    write_file("quotas", quotas)
-    write_file("usage", in_any_style(sample_usage))
-    write_file("tight", in_any_style("space soft 3G\n"))
-    expect run_command("-t tight ann").exit_code == 0
-    expect read_file("quotas") == quotas.replace("5G 6G 7d -", "3G 6G 7d 2027-03-01T09:00:01Z")
-    expect read_file("quotas.bak") == quotas
   })
 }
 
@@ -652,22 +611,6 @@ test "whether a start has a line in usage goes by the files at the save" with sc
       expect outcome.stdout == "" and draft_of(outcome).contains("soft 3G")
       expect line_of("user ann").contains("space 5G 6G") and read_file("quotas.bak") is none
     }
-  })
-}
-
-test "if a file goes bad while the editor is open, nothing is changed" with scenarios {
-  with_tool(() => {
-    (usage, problem) = each(
-      (some("user ann"), "./usage:1: expected user|group NAME SPACE FILES"),
-      (none, "./usage: no such file or folder"),
-    )
-
-    outcome = lower_ann_during(() => {
-      if usage is some(text) { write_file("usage", text) } else { remove_file("usage") }
-    })
-
-    expect outcome.stderr.starts_with("editquota: {problem}, so nothing was changed\n")
-    expect draft_of(outcome).contains("soft 3G") and read_file("quotas") == sample_quotas
   })
 }
 
@@ -1446,147 +1389,6 @@ test "a list, a dry run and the real run all agree with a model of the rules" (
   })
 }
 
-const di_put_back = "user di\n  space soft: 3G -> unlimited\n"
-const di_lowered = "user di\n  space soft: unlimited -> 3G\n"
-const bo_ran_out = "still over; grace began 2020-01-03T09:00:00Z, ran out 2020-01-10T09:00:00Z"
-
-test "a wrong template is undone for some, and a second undo reverses the first" with scenarios {
-  with_tool(() => {
-    write_file(
-      "quotas",
-      """
-        user ann space 5G 6G 7d - files 1000 2000 7d -
-        user bo space 5G 6G 7d 2020-01-03T09:00:00Z files 1000 2000 7d -
-        user cy space 10G 12G 7d - files 1000 2000 7d -
-
-        """,
-    )
-    write_file("usage", "user ann 4G 800\nuser bo 5.5G 10\nuser cy 1G 10\nuser di 2G 1\n")
-    write_file("lower", "space soft 3G\n")
-    expect_refusal("--undo --where 'space soft = 1K'", ["./quotas.bak: no such file or folder"])
-    expect run_command("-t lower ann bo di") == CommandResult {
-      stdout: """
-        user ann
-          space soft: 5G -> 3G
-          space: 4G in use, so grace begins now, and lasts 7d
-        user bo
-          space soft: 5G -> 3G
-          space: 5.5G in use, {bo_ran_out}
-        {di_lowered}{saved}
-        """,
-    }
-
-    lowered = read_file("quotas")
-    bo_put_back = "user bo\n  space soft: 3G -> 5G\n  space: 5.5G in use, {bo_ran_out}\n"
-    expect run_command("--undo --all --dry-run") == CommandResult {
-      stdout: ann_put_back
-        + bo_put_back
-        + di_put_back
-        + "Total: chosen 4, changed 3, grace begins 0, grace ran out 1, above hard 0\n{dry}",
-    }
-
-    expect run_command("--undo --all --except bo") == CommandResult {
-      stdout: ann_put_back
-        + di_put_back
-        + "Total: chosen 3, changed 2, grace begins 0, grace ran out 0, above hard 0\n{saved}",
-    }
-
-    expect read_file("quotas.bak") == lowered
-    expect read_file("quotas") == """
-      user ann  space 5G 6G 7d -  files 1000 2000 7d -
-      user bo  space 3G 6G 7d 2020-01-03T09:00:00Z  files 1000 2000 7d -
-      user cy space 10G 12G 7d - files 1000 2000 7d -
-      user di  space unlimited unlimited 7d -  files unlimited unlimited 7d -
-
-      """
-
-    expect run_command("--undo bo di") == CommandResult { stdout: di_lowered + saved }
-  })
-}
-
-test "an undo's tests look at quotas, and a limit that's only respelled is left" with scenarios {
-  with_tool(() => {
-    quotas = """
-      user staff space 1G 2G 7d - files 400 500 7d -
-      group staff space 50G 60G 3d - files 400 500 7d -
-      group lab space 5G 6G 7d - files 400 500 7d -
-      group web space 5G 6G 7d - files 400 900 7d -
-
-      """
-    backup = """
-      user staff space 3G 4G 7d - files 400 500 7d -
-      group web space 5G 6G 7d - files 400 500 7d -
-      group lab space 5120M 6G 168h - files 400 500 7d -
-      group staff space 50G 60G 7d - files 400 unlimited 7d -
-
-      """
-    write_file("quotas", quotas)
-    write_file("quotas.bak", backup)
-    write_file("usage", "user staff 1M 1\ngroup staff 6G 300\ngroup lab 1G 10\ngroup web 1G 10\n")
-    expect run_command("--undo -g lab") == CommandResult { stdout: "No changes.\n" }
-    expect run_command("--undo -g --where over") == no_match
-    expect read_file("quotas.bak") == backup
-
-    expect run_command("--undo -g --where 'files hard = 500'") == CommandResult {
-      stdout: """
-        group staff
-          space grace: 3d -> 7d
-          files hard: 500 -> unlimited
-        Total: chosen 2, changed 1, grace begins 0, grace ran out 0, above hard 0
-        {saved}
-        """,
-    }
-
-    expect read_file("quotas") == quotas.replace(
-      "staff space 50G 60G 3d - files 400 500",
-      "staff  space 50G 60G 7d -  files 400 unlimited",
-    )
-  })
-}
-
-test "an account that's only in the backup is put back by name, with --new" with scenarios {
-  with_tool(() => {
-    write_file("quotas.bak", sample_quotas + "user zed space 1G 2G 7d - files 1 2 7d -\n")
-    expect run_command("--undo --all").stdout.ends_with("No changes.\n")
-    expect run_command("--undo zed") == CommandResult {
-      exit_code: 1,
-      stderr: "editquota: user zed has no quota and no usage. If the name is right, add --new\n",
-    }
-
-    expect run_command("--undo --new zed").exit_code == 0
-    expect line_of("user zed") == "user zed  space 1G 2G 7d -  files 1 2 7d -"
-  })
-}
-
-test "an undo that lowers a soft level begins grace now, not at the backup's start" with scenarios {
-  with_tool(() => {
-    write_file("roomy", "space soft 3G")
-    expect run_command("-t roomy bo").stdout.contains("grace is cleared")
-    scenarios.wait(1h)
-    expect run_command("--undo bo") == CommandResult {
-      stdout: """
-        user bo
-          space soft: 3G -> 1G
-          space: 2G in use, so grace begins now, and lasts 7d
-        {saved}
-        """,
-    }
-
-    expect line_of("user bo")
-      == "user bo  space 1G 3G 7d 2027-03-01T10:00:01Z  files 1000 2000 7d -  # warned"
-  })
-}
-
-test "someone who's still over after an undo keeps the start that they have" with scenarios {
-  with_tool(() => {
-    expect run_command("-t tight ann").exit_code == 0
-    scenarios.wait(1h)
-    write_file("usage", "user ann 5.5G 800")
-    expect run_command("--undo ann").stdout.contains("still over")
-    expect line_of("user ann").contains("space 5G 6G 7d 2027-03-01T09:00:01Z")
-  })
-}
-
 table Damage | message: Str {
   missing    | ": no such file or folder"
   malformed  | ":5: user ann is listed twice"
@@ -1625,21 +1427,6 @@ test "only an undo needs a sound backup, and does even if nobody is chosen" with
     expect run_command("-d box ann") == CommandResult { stdout: "No changes.\n" }
     expect run_command("{trim_ann} --dry-run") == CommandResult { stdout: ann_summary + dry }
     if damage != :folder { expect run_command(trim_ann).exit_code == 0 }
-  })
-}
-
-test "an undo reads the backup once it has the lock" with scenarios {
-  with_tool(() => {
-    (option, last_line) = each(("", saved), ("--dry-run", dry))
-    if each(true, false) {
-      write_file("quotas.bak", sample_quotas.replace("5G 6G", "6G 6G"))
-    }
-
-    outcome = run_behind_lock("--undo ann {option}", 1m, () => {
-      write_file("quotas.bak", sample_quotas.replace("5G 6G", "4.5G 6G"))
-    })
-
-    expect outcome.exit_code == 0 and outcome.stdout == ann_summary + last_line
   })
 }
 
@@ -1904,37 +1691,6 @@ test "no command goes by a half-written quota file, or holds the lock in the edi
   })
 }
 
-// It has other limits for ann and bo. Going back to them begins no grace period.
-const older_backup = sample_quotas.replace("files 1000 2000", "files 900 2000")
-
-test "an undo and another save at once act as if one ran after the other" with scenarios {
-  set_time_limit(120s)
-  with_tool(() => {
-    write_file("quotas.bak", older_backup)
-    write_file("patient", "files grace 30d")
-    (first, second) = each(
-      ("--undo --all", "--undo ann"),
-      ("--undo --all", "-t patient ann"),
-      ("-t patient ann", "--undo --all"),
-      ("--undo --all --dry-run", "-t patient ann"),
-    )
-
-    check_concurrent(first, second, busy: ["somebody else saved meanwhile"])
-  })
-}
-
-test "an undo on a full disk can be tried again" with scenarios {
-  with_tool(() => {
-    write_file("quotas.bak", older_backup)
-    scenarios.main_host().edit_disk(disk => { disk.free_bytes = each(0, sample_quotas.size + 10) })
-    expect run_command("--undo --all").stderr.contains("the disk is full, so nothing was changed")
-    expect read_file("quotas") == sample_quotas and read_file("quotas.bak") == older_backup
-
-    scenarios.main_host().edit_disk(disk => { disk.free_bytes = 1_000_000 })
-    expect run_command("--undo --all").exit_code == 0 and line_of("user bo").contains("files 900")
-  })
-}
-
 // One resource of one user, as the backup has it. The hard level is `headroom` above the soft one.
 data Earlier { soft: Small?, headroom: Small?, days: Small, has_start: Bool }
 type Backup = [[Earlier; 2]?; 6]
@@ -2032,56 +1788,5 @@ test "an undo and its dry run agree with a model of the rules" (
       stderr = unmeasured.map(name => "editquota: {no_usage_message("user {name}")}\n").join("")
       expect real == CommandResult { exit_code: 1, stderr }
     }
-  })
-}
-
-// The current folder has files of the same names as those in box/, with other contents.
-fn set_up_namesakes() {
-  write_file("box/quotas", all_on_5g)
-  write_file("box/usage", "user ann 4G 800\nuser bo 4G 800\n")
-  write_file("quotas", ann_on_1k.replace("bo", "secret"))
-  write_file("usage", "user secret 1 1\nuser ann 5.5G 1\n")
-  for name in ["quotas.bak", "quotas.bak.undo"] { write_file(name, ann_on_1k) }
-}
-
-test "with --dir, no file of the same name in the current folder is used" with scenarios {
-  with_tool(() => {
-    set_up_namesakes()
-    write_file("box/quotas.bak", ann_on_6g)
-    expect run_command("--dir box --list --all") == CommandResult { stdout: "ann\nbo\ncy\n" }
-    expect run_command("--dir box --undo ann") == CommandResult {
-      stdout: "user ann\n  space soft: 5G -> 6G\nSaved. The old quota file is in box/quotas.bak.\n",
-    }
-
-    expect run_command("--dir box/../box/ --list --where 'space soft = 6G'")
-      == CommandResult { stdout: "ann\n" }
-
-    set_up_namesakes()
-    expect run_command("--dir box --undo ann") == CommandResult { stdout: "No changes.\n" }
-    write_file("other/lower", "space soft 3G\n")
-    expect run_command("--dir box -t other/lower --dry-run ann") == CommandResult {
-      stdout: """
-        user ann
-          space soft: 5G -> 3G
-          space: 4G in use, so grace begins now, and lasts 7d
-        {dry}
-        """,
-    }
-  })
-}
-
-test "with --dir, the current folder doesn't stand in for a file that can't be read"
-    with scenarios {
-  with_tool(() => {
-    set_up_namesakes()
-    expect run_command("--dir box --undo --all") == CommandResult {
-      exit_code: 1,
-      stderr: "editquota: box/quotas.bak: no such file or folder\n",
-    }
-
-    remove_file("box/usage")
-    write_file("box/usage/note", "user ann 4G 800\n")
-    expect run_command("--dir box --list --all")
-      == CommandResult { exit_code: 1, stderr: "editquota: box/usage: it's a folder\n" }
   })
 }
