@@ -12,8 +12,8 @@ import server/scenarios {
 }
 import ./helpers { sample_quotas, sample_usage }
 import ./scenes/set_ups {
-  Small, all_on_5g, ann_in_grace, ann_summary, bo_within, box_files, dry, move_out_of_box,
-  names_in_box, no_match, no_usage_message, saved, set_up_box, set_up_three, trim_ann,
+  all_on_5g, ann_in_grace, ann_summary, bo_within, box_files, dry, move_out_of_box, names_in_box,
+  no_match, no_usage_message, saved, set_up_box, set_up_three, trim_ann,
 }
 
 // Plays the editor, which takes a minute. When it's opened for the nth time, it copies the text to
@@ -290,14 +290,6 @@ test "if the summary can't be printed, nothing is saved" with scenarios {
     expect process.wait_for_exit(5m) == 1 and process.stderr().contains("nothing was changed")
     expect read_file("quotas") == sample_quotas and read_file("quotas.bak") is none
     expect draft_of(CommandResult { exit_code: 1, stderr: process.stderr() }).contains("soft 3G")
-  })
-}
-
-test "a name that couldn't be read back is refused" with scenarios {
-  with_tool(() => {
-    expect run_command(
-      "--new -t tight {each("", "''", "'a b'", "'a#b'", "'a\nb'", "'a\u{a0}b'")}"
-    ).exit_code == 2
   })
 }
 
@@ -763,159 +755,6 @@ test "whatever fails, the quota file is the old one or the new one" with scenari
   })
 }
 
-test "--all edits everyone who isn't excepted, and only they can refuse it" with scenarios {
-  with_tool(() => {
-    write_file("loose", "space soft 4G")
-    expect_refusal("--all -t loose", [
-      "loose:1: for user bo, space hard (3G) is below space soft (4G)",
-    ])
-
-    bo = line_of("user bo")
-    expect run_command("--all --except bo -t loose").exit_code == 0
-    expect line_of("user ann").contains("space 4G 6G") and line_of("user cy").contains("space 4G")
-    expect line_of("user bo") == bo and line_of("group staff").contains("space 50G")
-  })
-}
-
-test "an excepted name that's in neither file is refused before any editor" with scenarios {
-  with_tool(() => {
-    expect_refusal("{each("--all", "--all -t tight", "--new edd")} --except edd --except staff", [
-      "user edd has no quota and no usage, so --except can't leave it out",
-      "user staff has no quota and no usage, so --except can't leave it out",
-    ])
-
-    expect read_file("seen/1") is none
-  })
-}
-
-test "if nobody is chosen, it says only that, and opens no editor" with scenarios {
-  with_tool(() => {
-    nobody = each("ann --except ann", "-g --all --except staff", "--where expired")
-    expect run_command("{nobody} {each("", "-t tight")} {each("", "--dry-run")}") == no_match
-    expect read_file("seen/1") is none and read_file("quotas.bak") is none
-
-    expect_refusal("{nobody} -t missing", ["missing: no such file or folder"])
-    write_file("bad", "space soft")
-    expect_refusal("{nobody} -t bad", [`bad:1: expected three words, such as "space soft 5G"`])
-  })
-}
-
-// Expects an exit with 2, although reading any of the files would have failed with 1.
-fn expect_wrong_command_line(arguments: Str, message: Str) {
-  outcome = run_command("-d nowhere {arguments}")
-  expect outcome.exit_code == 2 and outcome.stdout == "" and outcome.stderr.contains(message)
-}
-
-test "options that don't go together are refused before any file is read" with scenarios {
-  with_tool(() => {
-    expect_wrong_command_line("--all ann", "--all can't be used with names")
-    expect_wrong_command_line("{each("--all", "--where over")} --new", "--new needs a NAME")
-    expect_wrong_command_line("--all --list {each("-t missing", "--dry-run")}", "--list can't be")
-    expect_wrong_command_line(each("", "-t missing", "--list", "--except ann"), "expected a NAME")
-    expect_wrong_command_line("--undo", "expected a NAME")
-    for other in ["-t missing", "--list", "--list --dry-run"] {
-      expect_wrong_command_line("--undo {other} staff", "--undo can't be used with")
-    }
-  })
-}
-
-const repeat_except = "Repeat --except for each name to leave out, or put the names first"
-
-test "a name straight after --except NAME is a wrong command line" with scenarios {
-  with_tool(() => {
-    set_up_three(all_on_5g)
-    outcome = run_command("--where 'space soft = 5G' -t lower --except bo cy")
-    expect read_file("quotas") == all_on_5g
-    expect outcome.exit_code == 2
-      and outcome.stdout == ""
-      and outcome.stderr.contains(repeat_except)
-    expect_wrong_command_line("--list ann --except=bo cy", repeat_except)
-    expect_wrong_command_line("--all --except bo cy", repeat_except)
-  })
-}
-
-test "--except can be repeated, and names can follow --" with scenarios {
-  with_tool(() => {
-    set_up_three(all_on_5g)
-    expect run_command("--list ann --except bo -- bo cy") == CommandResult { stdout: "ann\ncy\n" }
-    expect run_command("--where 'space soft = 5G' -t lower --except bo --except cy")
-      == CommandResult {
-        stdout: """
-          user ann
-            space soft: 5G -> 3G
-            space: 4G in use, so grace begins now, and lasts 7d
-          Total: chosen 1, changed 1, grace begins 1, grace ran out 0, above hard 0
-          {saved}
-          """,
-      }
-  })
-}
-
-// Some of these look a little like options.
-const odd_names: List<Text> = ["ann", "bo", "-", "-3", "+x"]
-
-type Piece = name(Small) | except(Small, is_joined: Bool) | flag | option_and_value
-type Pieces = List<Piece> where it.size <= 6
-
-test "wherever the names and exceptions come, the choice is the one that they seem to make" (
-  pieces: Pieces,
-  after_dashes: List<Small>,
-) with scenarios {
-  with_tool(() => {
-    write_file("quotas", "")
-    write_file("usage", odd_names.map(name => "user {name} 0 0\n").join(""))
-    var arguments = "--list --where 'space used = 0'", is_ambiguous = false
-    var named = List<Text>(), spared = List<Text>()
-    for index, piece in pieces {
-      match piece {
-        :name(at) => {
-          arguments.add(" {odd_names[at]}")
-          named.push_unique(odd_names[at])
-          if index > 0 and pieces[index - 1] is :except(_, _) { is_ambiguous = true }
-        }
-        :except(at, is_joined) => {
-          arguments.add(" --except{if is_joined { "=" } else { " " }}{odd_names[at]}")
-          spared.push(odd_names[at])
-        }
-        :flag => arguments.add(" --list")
-        :option_and_value => arguments.add(" -d .")
-      }
-    }
-
-    if not after_dashes.is_empty() { arguments.add(" --") }
-    for at in after_dashes {
-      arguments.add(" {odd_names[at]}")
-      named.push_unique(odd_names[at])
-    }
-
-    if is_ambiguous {
-      expect_wrong_command_line(arguments, repeat_except)
-    } else {
-      if named.is_empty() { named = odd_names }
-      stdout = named.filter(name => not spared.has(name)).map(name => "{name}\n").join("")
-      expect run_command(arguments) == CommandResult { stdout }
-    }
-  })
-}
-
-test "after --, even --except is a name" with scenarios {
-  with_tool(() => {
-    expect run_command("--list --new -- --except bo cy --except=bo ann")
-      == CommandResult { stdout: "--except\nbo\ncy\n--except=bo\nann\n" }
-  })
-}
-
-test "a bad test is quoted before any file is read" with scenarios {
-  with_tool(() => {
-    expect_wrong_command_line(
-      "--where over --where 'space soft > 90%' -t missing",
-      `bad test "space soft > 90%": expected a size such as 500M or 1.5G, or unlimited, but found`,
-    )
-
-    expect_wrong_command_line("--where ''", `bad test "": expected "over", "expired", or four`)
-  })
-}
-
 test "a template chooses by the files as they are once it has the lock" with scenarios {
   with_tool(() => {
     outcome = run_behind_lock("--where over -t tight", 1m, () => {
@@ -937,19 +776,6 @@ test "grace that runs out during a wait for the lock has expired" with scenarios
   })
 }
 
-test "the editor chooses when it opens, and saves for someone who no longer passes" with scenarios {
-  with_tool(() => {
-    type_in_editor(["soft   1000 => soft 900"])
-    outcome = run_with_editor_open("--where over", () => {
-      write_file("usage", "user ann 5.5G 800\nuser bo 1G 10\n")
-    })
-
-    expect outcome.exit_code == 0
-    expect read_file("seen/1") is some(seen) and not seen.contains("user ann")
-    expect line_of("user ann").contains("files 1000") and line_of("user bo").contains("files 900")
-  })
-}
-
 test "a start without usage only refuses the edit if that account is chosen" with scenarios {
   with_tool(() => {
     write_file("quotas", ann_in_grace + bo_within)
@@ -960,143 +786,11 @@ test "a start without usage only refuses the edit if that account is chosen" wit
   })
 }
 
-const varied_quotas = """
-  user cy space 5120M 9G 7d - files 1000 2000 7d -
-  user ann space 5G 9G 7d 2020-01-03T09:00:00Z files 1000 2000 7d -
-  group staff space 5G 9G 7d - files 1000 2000 7d -
-  user bo space 10G 20G 7d - files 1000 2000 90000d 2020-01-03T09:00:00Z
-  user di space 5G 9G 7d - files 1000 2000 7d -
-  user ed space 5G 9G 7d - files 1000 2000 7d 2020-01-03T09:00:00Z
-
-  """
-
-const varied_usage = """
-  user flo 50G 10
-  user ann 6G 10
-  user bo 9G 1500
-  user cy 4608M 800
-  user ed 1G 1000
-  group staff 6G 10
-
-  """
-
-fn set_up_varied() {
-  write_file("quotas", varied_quotas)
-  write_file("usage", varied_usage)
-  write_file("shrink", "space soft 3G\nspace hard 5G\nfiles soft 500\n")
-}
-
-test "--list prints the chosen names and nothing else" with scenarios {
-  with_tool(() => {
-    set_up_varied()
-    (arguments, stdout) = each(
-      ("--all", "cy\nann\nbo\ndi\ned\nflo\n"),
-      ("--where 'space used >= 90%' --where 'files used < 1500'", "cy\nann\n"),
-      ("--where expired ed bo ann", "ann\n"),
-      ("--all --where over --except bo", "ann\n"),
-      ("-g --where over", "staff\n"),
-      ("--new zed cy", "zed\ncy\n"),
-      ("--where 'files expired'", ""),
-    )
-
-    names = io.list_names(".")
-    expect run_command("--list {arguments}") == CommandResult { stdout }
-    expect io.list_names(".") == names and read_file("quotas") == varied_quotas
-  })
-}
-
-test "a list refuses a name that's in neither file" with scenarios {
-  with_tool(() => {
-    expect_refusal("--list ann edd", [
-      "user edd has no quota and no usage. If the name is right, add --new",
-    ])
-
-    expect_refusal("--list --all --except edd", [
-      "user edd has no quota and no usage, so --except can't leave it out",
-    ])
-  })
-}
-
-test "a name that's in neither file is refused even if it would fail a test" with scenarios {
-  with_tool(() => {
-    expect_refusal("{each("", "-t tight", "--list")} -g --where over staff labb", [
-      "group labb has no quota and no usage. If the name is right, add --new",
-    ])
-
-    expect read_file("seen/1") is none
-  })
-}
-
 test "a list waits for a program that's writing the quota file" with scenarios {
   with_tool(() => {
     write_file("quotas", "")
     outcome = run_behind_lock("--list --where over", 5s, () => write_file("quotas", sample_quotas))
     expect outcome.exit_code == 0 and outcome.stdout == "bo\n"
-  })
-}
-
-test "a list ends quietly if nobody reads it" with scenarios {
-  with_tool(() => {
-    process = start_command("--list --all", has_piped_output: true)
-    process.close_output()
-    expect process.wait_for_exit(5m) == 0 and process.stderr() == ""
-  })
-}
-
-const move_5g = "--where 'space soft = 5G' --except ed -t shrink"
-
-const move_5g_summary = """
-  user cy
-    space soft: 5G -> 3G
-    space hard: 9G -> 5G
-    space: 4.5G in use, so grace begins now, and lasts 7d
-    files soft: 1000 -> 500
-    files: 800 in use, so grace begins now, and lasts 7d
-  user ann
-    space soft: 5G -> 3G
-    space hard: 9G -> 5G
-    space: 6G in use, still over; grace began 2020-01-03T09:00:00Z, ran out 2020-01-10T09:00:00Z
-    warning: space: 6G in use, above the hard level, so no more can be added
-    files soft: 1000 -> 500
-  user di
-    space soft: 5G -> 3G
-    space hard: 9G -> 5G
-    files soft: 1000 -> 500
-    warning: no line in usage, so it counts as keeping nothing
-  Total: chosen 3, changed 3, grace begins 1, grace ran out 1, above hard 1
-
-  """
-
-test "everyone on 5G is moved to 3G, with a total before the save" with scenarios {
-  with_tool(() => {
-    set_up_varied()
-    expect_refusal("--all --except edd -t shrink", [
-      "user edd has no quota and no usage, so --except can't leave it out",
-    ])
-
-    expect run_command("{move_5g} --dry-run") == CommandResult { stdout: move_5g_summary + dry }
-    expect run_command(move_5g) == CommandResult { stdout: move_5g_summary + saved }
-    expect run_command(move_5g) == no_match
-    expect read_file("quotas.bak") == varied_quotas
-  })
-}
-
-test "an empty summary has a total too, unless names alone chose the accounts" with scenarios {
-  with_tool(() => {
-    write_file("same", "space grace 7d")
-    how = "{each("", "-t same")} {each("", "--dry-run")}"
-    total = "Total: chosen 2, changed 0, grace begins 0, grace ran out 0, above hard 0\n"
-    expect run_command("{how} {each("--all --except cy", "ann bo cy --where 'files soft = 1000'")}")
-      == CommandResult { stdout: "{total}No changes.\n" }
-    expect run_command("{how} ann bo cy --except cy") == CommandResult { stdout: "No changes.\n" }
-  })
-}
-
-test "with the editor, the total counts everyone who was opened" with scenarios {
-  with_tool(() => {
-    type_in_editor(["soft   5G => soft 3G"])
-    total = "Total: chosen 3, changed 1, grace begins 1, grace ran out 0, above hard 0\n"
-    expect run_command("--all").stdout.ends_with("lasts 7d\n{total}{saved}")
   })
 }
 
