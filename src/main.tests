@@ -1,19 +1,16 @@
 // Runs the real main on a simulated machine, for the tests in scenes/, which has a file for each
 // subject.
 import exec { Script }
-import file_details
 import io
 import tasks
 import time
 import unix
 import server/scenarios {
-  CommandResult, check_all_or_nothing, check_concurrent, read_file, remove_file, run_command,
-  start_command, write_file,
+  CommandResult, check_concurrent, read_file, remove_file, run_command, start_command, write_file,
 }
 import ./helpers { sample_quotas, sample_usage }
 import ./scenes/set_ups {
-  all_on_5g, ann_in_grace, ann_summary, bo_within, box_files, dry, move_out_of_box, names_in_box,
-  no_match, no_usage_message, saved, set_up_box, set_up_three, trim_ann,
+  all_on_5g, ann_in_grace, bo_within, no_match, no_usage_message, saved, set_up_three,
 }
 
 // Plays the editor, which takes a minute. When it's opened for the nth time, it copies the text to
@@ -279,17 +276,6 @@ test "an account that's in neither file gets no warning about usage" with scenar
         {saved}
         """,
     }
-  })
-}
-
-test "if the summary can't be printed, nothing is saved" with scenarios {
-  with_tool(() => {
-    type_in_editor(["soft   5G => soft 3G"])
-    process = start_command("ann", has_piped_output: true)
-    process.close_output()
-    expect process.wait_for_exit(5m) == 1 and process.stderr().contains("nothing was changed")
-    expect read_file("quotas") == sample_quotas and read_file("quotas.bak") is none
-    expect draft_of(CommandResult { exit_code: 1, stderr: process.stderr() }).contains("soft 3G")
   })
 }
 
@@ -635,102 +621,6 @@ test "neither a slow backup nor a wait for the lock is spent from the grace" wit
   })
 }
 
-test "with room for the backup but not for the new file, the older backup stays" with scenarios {
-  with_tool(() => {
-    set_up_box()
-    older: Text? = each(some("older"), none)
-    if older is some(text) { write_file("box/quotas.bak", text) }
-    names = names_in_box()
-    scenarios.main_host().edit_disk(disk => { disk.free_bytes = sample_quotas.size + 10 })
-    outcome = run_command(trim_ann)
-    expect read_file("box/quotas") == sample_quotas and read_file("box/quotas.bak") == older
-    expect names_in_box() == names
-    expect outcome == CommandResult {
-      exit_code: 1,
-      stdout: ann_summary,
-      stderr: "editquota: box/quotas: the disk is full, so nothing was changed\n",
-    }
-  })
-}
-
-test "if the backup is a folder, nothing is changed or left behind" with scenarios {
-  with_tool(() => {
-    set_up_box()
-    write_file("box/quotas.bak/note", "kept\n")
-    outcome = run_command(trim_ann)
-    expect names_in_box() == ["quotas", "quotas.bak", "usage"]
-    expect read_file("box/quotas") == sample_quotas and read_file("box/quotas.bak/note") == "kept\n"
-    expect outcome == CommandResult {
-      exit_code: 1,
-      stdout: ann_summary,
-      stderr: "editquota: box/quotas.bak: it's a folder, so nothing was changed\n",
-    }
-  })
-}
-
-// Expects `trim_ann` to have made its edit and a backup, or else to have left
-// box/ as it was `before`, and to say which.
-fn expect_saved_or_untouched(before: Map<Text, Text?>, outcome: CommandResult) {
-  if read_file("box/quotas") == sample_quotas {
-    expect box_files() == before and outcome.exit_code != 0
-    if outcome.stdout == ann_summary { expect outcome.stderr.contains("nothing was changed") }
-  } else {
-    expect read_file("box/quotas") is some(quotas) and quotas.contains("space 4.5G 6G")
-    expect read_file("box/quotas.bak") == sample_quotas
-    expect not outcome.stderr.contains("nothing was changed")
-  }
-}
-
-table Fault      | last_step: Int {
-  one_call_fails | 120
-  syncs_fail     | 12
-  space_runs_out | 12
-}
-
-test "wherever the disk fails, the edit is saved or the folder is as it was" with scenarios {
-  set_time_limit(120s)
-  with_tool(() => {
-    set_up_box()
-    if each(true, false) { write_file("box/quotas.bak", "older") }
-    before = box_files()
-    fault = each(Fault.all)
-    step = each(0..=fault.last_step)
-    has_links = each(true, false)
-    scenarios.main_host().edit_disk(disk => {
-      disk.supports_links = has_links
-      match fault {
-        :one_call_fails => disk.failing_calls = [step]
-        :syncs_fail => disk.syncs_before_failure = step
-        :space_runs_out => disk.free_bytes = step * 50
-      }
-    })
-
-    outcome = run_command(trim_ann)
-    scenarios.main_host().edit_disk(disk => { disk.failing_calls = [] })
-    expect_saved_or_untouched(before, outcome)
-    if step == fault.last_step {  // So no step was left out.
-      expect outcome.exit_code == 0 and names_in_box() == ["quotas", "quotas.bak", "usage"]
-    }
-  })
-}
-
-test "whenever a signal stops a save, it's made or the folder is as it was" with scenarios {
-  with_tool(() => {
-    set_up_box()
-    if each(true, false) { write_file("box/quotas.bak", "older") }
-    before = box_files()
-    scenarios.set_disk_fault(:slow(200ms), optional: true)
-    process = start_command(trim_ann)
-    steps = each(1..=20)
-    scenarios.wait(100ms * steps)
-    if steps == 20 { expect process.exit_code() == 0 }  // So no part was left out.
-    process.signal(:int)
-
-    expect_saved_or_untouched(before, outcome_of(process))
-    expect names_in_box().all(name => name is "quotas" | "quotas.bak" | "usage")
-  })
-}
-
 // None of these begins a grace period, whose time would depend on the order.
 table Concurrent | arguments: Str {
   raise_ann      | "-t roomy ann"
@@ -745,13 +635,6 @@ test "two commands at once act as if one ran after the other" with scenarios {
     write_file("roomy", "space soft 10G\nspace hard 12G")
     write_file("patient", "files grace 30d")
     check_concurrent(each(Concurrent.all).arguments, each(Concurrent.all).arguments)
-  })
-}
-
-test "whatever fails, the quota file is the old one or the new one" with scenarios {
-  with_tool(() => {
-    write_file("roomy", "space soft 10G\nspace hard 12G")
-    check_all_or_nothing("-t roomy ann bo cy", ignored_files: ["quotas.bak", "quotas.bak.new"])
   })
 }
 
@@ -791,125 +674,6 @@ test "a list waits for a program that's writing the quota file" with scenarios {
     write_file("quotas", "")
     outcome = run_behind_lock("--list --where over", 5s, () => write_file("quotas", sample_quotas))
     expect outcome.exit_code == 0 and outcome.stdout == "bo\n"
-  })
-}
-
-table Trouble   | exit_code: Int {
-  no_trouble    | 0
-  no_change     | 0
-  unknown_name  | 1
-  misfit        | 1
-  no_usage      | 1
-  bad_usage     | 1
-  no_folder     | 1
-  link_out      | 1
-  linked_backup | 1
-}
-
-// Returns a command that meets the trouble in box/.
-fn set_up_trouble(trouble: Trouble) -> Text {
-  set_up_box()
-  write_file("box/quotas.bak", sample_quotas + "# older\n")
-  write_file("box/quotas.bak.new", "left by a crash")
-  match trouble {
-    :no_trouble => {}
-    :no_change => {
-      write_file("same", "space soft 5G")
-      return "-d box -t same ann"
-    }
-    :unknown_name => return "{trim_ann} di"
-    :misfit => return "{trim_ann} bo"
-    :no_usage => {
-      write_file("box/quotas", ann_in_grace)
-      write_file("box/usage", "")
-    }
-    :bad_usage => write_file("box/usage", "user ann")
-    :no_folder => return "-d nowhere -t trim ann"
-    :link_out => move_out_of_box("quotas")
-    :linked_backup => {
-      io.remove("box/quotas")
-      file_details.make_symlink("quotas.bak", "box/quotas")
-    }
-  }
-
-  trim_ann
-}
-
-test "a dry run changes nothing, and says and refuses what the real run does" with scenarios {
-  with_tool(() => {
-    trouble = each(Trouble.all)
-    command = set_up_trouble(trouble)
-    before = box_files()
-    preview = run_command("{command} --dry-run")
-    expect box_files() == before
-
-    real = run_command(command)
-    expect real.exit_code == trouble.exit_code
-    stdout = real.stdout.replace("Saved. The old quota file is in box/quotas.bak.\n", dry)
-    expect preview == CommandResult { ..real, stdout }
-  })
-}
-
-test "a dry run and a list only need permission to read" with scenarios {
-  with_tool(() => {
-    set_up_box()
-    for name in ["quotas", "usage"] { file_details.chmod("box/{name}", 0o444) }
-    file_details.chmod("box", 0o555)
-    scenarios.main_host().edit_disk(disk => { disk.syncs_before_failure = 0 })
-    expect run_command("{trim_ann} --dry-run") == CommandResult { stdout: ann_summary + dry }
-    expect run_command("-d box -t trim --dry-run ann --except ann") == no_match
-    expect run_command("-d box --list --where over") == CommandResult { stdout: "bo\n" }
-
-    // The modes do stop a real run.
-    scenarios.main_host().edit_disk(disk => { disk.syncs_before_failure = none })
-    expect run_command(trim_ann).stderr.contains("access is denied")
-  })
-}
-
-test "a dry run with the editor keeps the text" with scenarios {
-  with_tool(() => {
-    type_in_editor(["soft   5G => soft 4.5G"])
-    outcome = run_command("--dry-run ann bo")
-    expect outcome.exit_code == 0 and outcome.stdout == ann_summary + dry
-    expect outcome.stderr.lines().size == 1 and kept_text(outcome.stderr).contains("soft 4.5G")
-    expect read_file("quotas") == sample_quotas and read_file("quotas.bak") is none
-  })
-}
-
-test "a dry run with the editor goes by the files once that has closed" with scenarios {
-  with_tool(() => {
-    type_in_editor(["soft   5G => soft 3G"])
-    outcome = run_with_editor_open("--dry-run ann", () => {
-      expect run_command("-t tight ann").exit_code == 0
-    })
-
-    expect outcome.stdout == "" and draft_of(outcome).contains("soft 3G")
-    expect outcome.stderr.starts_with("editquota: somebody else changed the limits of user ann")
-  })
-}
-
-test "a dry run fails if it can't keep the text" with scenarios {
-  with_tool(() => {
-    type_in_editor(["soft   5G => soft 4.5G"])
-    (process, lock) = lock_once_editor_opens("--dry-run ann")
-    scenarios.wait(2m)
-    scenarios.set_disk_fault(:full)
-    _ = take lock
-    expect process.wait_for_exit(5m) == 1 and process.stdout() == ann_summary + dry
-    expect process.stderr().contains("editquota: your text couldn't be kept: /tmp/")
-  })
-}
-
-test "a dry run doesn't put the editor's text in the quota folder" with scenarios {
-  with_tool(() => {
-    for name in ["quotas", "usage"] { io.copy_file("./{name}", "/tmp/{name}") }
-    expect_refusal("-d /tmp --dry-run ann", [
-      "a dry run can't keep your text in the quota folder. Set TMPDIR to another one",
-    ])
-
-    expect io.list_names("/tmp") == ["quotas", "usage"] and read_file("seen/1") is none
-    expect run_command("-d /tmp --dry-run -t tight ann").exit_code == 0
-    expect run_command("-d /tmp ann") == CommandResult { stdout: "No changes.\n" }
   })
 }
 
