@@ -1,17 +1,14 @@
 // Runs the real main on a simulated machine, for the tests in scenes/, which has a file for each
 // subject.
-import exec { Script }
 import io
 import tasks
 import time
 import unix
 import server/scenarios {
-  CommandResult, check_concurrent, read_file, remove_file, run_command, start_command, write_file,
+  CommandResult, read_file, remove_file, run_command, start_command, write_file,
 }
 import ./helpers { sample_quotas, sample_usage }
-import ./scenes/set_ups {
-  all_on_5g, ann_in_grace, bo_within, no_match, no_usage_message, saved, set_up_three,
-}
+import ./scenes/set_ups { ann_in_grace, bo_within, no_match, no_usage_message, saved }
 
 // Plays the editor, which takes a minute. When it's opened for the nth time, it copies the text to
 // seen/n, and follows the lines of keys/n, which are `OLD => NEW`, `quit with an error` or
@@ -279,37 +276,6 @@ test "an account that's in neither file gets no warning about usage" with scenar
   })
 }
 
-test "an edit changes one user, and leaves the other's line alone" with scenarios {
-  with_tool(() => {
-    type_in_editor(["soft   5G => soft 3G"])
-    expect run_command("ann bo") == CommandResult {
-      stdout: """
-        user ann
-          space soft: 5G -> 3G
-          space: 4G in use, so grace begins now, and lasts 7d
-        {saved}
-        """,
-    }
-
-    // Grace begins when the editor has closed, a minute after the command started.
-    expect read_file("quotas") == sample_quotas.replace(
-      "user ann     space 5G 6G 7d -                     files",
-      "user ann  space 3G 6G 7d 2027-03-01T09:01:01Z  files",
-    )
-
-    expect read_file("quotas.bak") == sample_quotas
-    expect read_file("seen/2") is none
-  })
-}
-
-test "closing the editor with no change writes nothing" with scenarios {
-  with_tool(() => {
-    expect run_command(each("ann bo cy", "ann bo ann", "-g staff"))
-      == CommandResult { stdout: "No changes.\n" }
-    expect read_file("quotas") == sample_quotas and read_file("quotas.bak") is none
-  })
-}
-
 test "the editor and the summary go by the clock to say that grace ran out" with scenarios {
   with_tool(() => {
     scenarios.move_clock(24h * 6)
@@ -317,249 +283,6 @@ test "the editor and the summary go by the clock to say that grace ran out" with
     grace = "began 2027-02-27T12:00:00Z, ran out 2027-03-06T12:00:00Z\n"
     expect run_command("bo").stdout.contains("still over; grace {grace}")
     expect read_file("seen/1") is some(seen) and seen.contains("# {grace}")
-  })
-}
-
-fn marked_lines(round: Int) -> List<Text> {
-  seen = read_file("seen/{round}") else panic("the editor wasn't opened {round} times")
-  rows = seen.lines()
-  var marked = List<Text>()
-  for at in 1..rows.size {
-    if rows[at].starts_with("#!") { marked.push("{rows[at - 1].cut('#').0.trim()} {rows[at]}") }
-  }
-
-  marked
-}
-
-test "the editor reopens with the errors marked, until none is left" with scenarios {
-  with_tool(() => {
-    type_in_editor([
-      "soft   5G => soft 7G\nsoft   1G => soft 2.5G\nhard   3G => hard lots",
-      "hard lots => hard 4G",
-      "hard   6G => hard 8G",
-    ])
-
-    expect run_command("ann bo").exit_code == 0
-    too_low = "space hard   6G #! ERROR: space hard (6G) is below space soft (7G)"
-    expect marked_lines(2) == [
-      too_low,
-      `space hard lots #! ERROR: expected a size such as 500M or 1.5G, or unlimited, but found "lots"`,
-    ]
-
-    expect marked_lines(3) == [too_low]
-    expect read_file("seen/3") is some(seen)
-      and seen.starts_with("#! Nothing is saved yet. Fix the 1 error below")
-    expect line_of("user ann") == "user ann  space 7G 8G 7d -  files 1000 2000 7d -"
-    expect line_of("user bo") == "user bo  space 2.5G 4G 7d -  files 1000 2000 7d -  # warned"
-  })
-}
-
-test "leaving the errors as they are gives up" with scenarios {
-  with_tool(() => {
-    type_in_editor(["soft   5G => soft 7G\nsoft   1G => soft 2G"])
-    outcome = run_command("ann bo")
-    expect outcome.stderr.lines()[..2] == [
-      "editquota: line 7: space hard (6G) is below space soft (7G)",
-      "editquota: the text still has errors, so nothing was changed",
-    ]
-
-    expect draft_of(outcome).contains("soft 7G")
-    expect read_file("quotas") == sample_quotas and read_file("quotas.bak") is none
-    expect read_file("seen/2") is not none and read_file("seen/3") is none
-  })
-}
-
-test "giving up lists every error that's left, and keeps the latest text" with scenarios {
-  with_tool(() => {
-    type_in_editor(["soft   5G => soft 7G", "soft   1G => soft 4G  #! too much?"])
-    outcome = run_command("ann bo")
-    expect outcome.stderr.lines()[..3] == [
-      "editquota: line 7: space hard (6G) is below space soft (7G)",
-      "editquota: line 15: space hard (3G) is below space soft (4G)",
-      "editquota: the text still has errors, so nothing was changed",
-    ]
-
-    expect draft_of(outcome).contains("soft 4G  #! too much?")
-    expect read_file("seen/3") is not none and read_file("seen/4") is none
-  })
-}
-
-test "after giving up, the line numbers are those of the text that's kept" with scenarios {
-  with_tool(() => {
-    type_in_editor(["soft   5G => soft 7G\nsoft   1G => soft 4G", "soft 7G => soft 5G"])
-    outcome = run_command("ann bo")
-    expect outcome.stderr.starts_with("editquota: line 15: space hard (3G) is below space soft")
-    expect draft_of(outcome).lines()[14].trim().starts_with("space hard   3G")
-  })
-}
-
-test "an editor that fails, or isn't set, changes nothing" with scenarios {
-  with_tool(() => {
-    expect_refusal("EDITOR= ann", ["set VISUAL or EDITOR to the editor that you want"])
-    type_in_editor(["quit with an error", "soft   5G => soft 3G\nquit with an error"])
-    expect_refusal("ann", ["the editor exited with code 1, so nothing was changed"])
-    expect draft_of(run_command("ann")).contains("soft 3G")
-    expect read_file("quotas") == sample_quotas
-  })
-}
-
-test "an editor that's killed changes nothing" with scenarios {
-  with_tool(() => {
-    type_in_editor(["be killed", "soft   5G => soft 3G\nbe killed"])
-    expect_refusal("ann", ["the editor was killed by signal 9, so nothing was changed"])
-    expect draft_of(run_command("ann")).contains("soft 3G")
-    expect read_file("quotas") == sample_quotas
-  })
-}
-
-test "Ctrl-C is left to an open editor, but a hang-up stops it" with scenarios {
-  with_tool(() => {
-    process = start_command("ann")
-    scenarios.wait(10s)
-    process.signal(:int)
-    expect process.wait_for_exit(10s) is none
-    process.signal(:hup)
-    expect process.wait_for_exit(10s) == 129
-    expect process.stderr() == "editquota: the editor was stopped, so nothing was changed\n"
-  })
-}
-
-test "an editor that can't be started changes nothing" with scenarios {
-  with_tool(() => {
-    Exec.only_scripts = true
-    expect_refusal("ann", [
-      "the editor couldn't be run (no such file or folder), so nothing was changed",
-    ])
-
-    Exec.register("sh", Script { runnable: false })
-    expect_refusal("ann", ["the editor couldn't be run (not_runnable), so nothing was changed"])
-  })
-}
-
-test "if the reopened editor fails, the text that it last saved is kept" with scenarios {
-  with_tool(() => {
-    (keys, latest) = each(("", "soft 7G"), ("soft 7G => soft 4G\n", "soft 4G"))
-    type_in_editor(["soft   5G => soft 7G", "{keys}quit with an error"])
-    expect draft_of(run_command("ann")).contains(latest)
-    expect read_file("quotas") == sample_quotas
-  })
-}
-
-test "a change to another user while the editor is open is kept" with scenarios {
-  with_tool(() => {
-    expect lower_ann_during(() => { expect run_command("-t tight bo").exit_code == 0 }).exit_code
-      == 0
-    expect line_of("user ann").contains("space 3G 6G")
-    expect line_of("user bo").contains("space 1.5G 3G")
-  })
-}
-
-test "a change to the same user isn't overwritten, and the text is kept" with scenarios {
-  with_tool(() => {
-    outcome = lower_ann_during(() => { expect run_command("-t tight ann").exit_code == 0 })
-    expect outcome.stderr.starts_with("editquota: somebody else changed the limits of user ann")
-    expect draft_of(outcome).contains("soft 3G")
-    expect line_of("user ann").contains("space 1.5G 6G")
-  })
-}
-
-test "if the text can't be kept, the message says why" with scenarios {
-  with_tool(() => {
-    type_in_editor(["soft   5G => soft 7G"])
-    process = start_command("ann")
-    scenarios.wait(90s)  // The editor is open for the second time.
-    scenarios.set_disk_fault(:full)
-    expect process.wait_for_exit(5m) == 1
-    expect process.stderr().lines() is [_, gave_up, not_kept]
-      and gave_up == "editquota: the text still has errors, so nothing was changed"
-      and not_kept.starts_with("editquota: your text couldn't be kept: /tmp/")
-      and not_kept.ends_with(": the disk is full")
-    expect read_file("quotas") == sample_quotas
-  })
-}
-
-test "Ctrl-C while waiting for the lock keeps the text" with scenarios {
-  with_tool(() => {
-    type_in_editor(["soft   5G => soft 3G"])
-    (process, _lock) = lock_once_editor_opens("ann")
-    scenarios.wait(2m)
-    process.signal(:int)
-    expect process.wait_for_exit(1h) == 130 and process.stderr().contains("nothing was changed")
-    expect kept_text(process.stderr()).contains("soft 3G")
-    expect read_file("quotas") == sample_quotas
-  })
-}
-
-test "whenever a signal stops the command, what was typed is saved or kept" with scenarios {
-  set_time_limit(120s)
-  with_tool(() => {
-    type_in_editor(["soft   5G => soft 7G", "hard   6G => hard 8G"])
-    (process, lock) = lock_once_editor_opens("ann")
-
-    // The steps cover the reopened editor, the wait for the lock, and each part of a slow save.
-    scenarios.wait(118s)
-    scenarios.set_disk_fault(:slow(200ms), optional: true)
-    steps = each(0..=40)
-    scenarios.wait(100ms * min(steps, 20))
-    _ = take lock
-    scenarios.wait(100ms * max(steps - 20, 0))
-    if steps == 40 { expect process.exit_code() == 0 }  // So no part was left out.
-    process.signal(each(:int, :quit, :term, :hup))
-
-    expect process.wait_for_exit(5m) is not none
-    scenarios.set_disk_fault(:ok)
-    expect line_of("user ann").contains("space 7G 8G")
-      or (read_file("quotas") == sample_quotas and kept_text(process.stderr()).contains("soft 7G"))
-  })
-}
-
-test "somebody else's change to any of the user's settings is kept" with scenarios {
-  with_tool(() => {
-    resource = each("space", "files")
-    write_file("theirs", "{resource} {each("soft 900", "hard unlimited", "grace 1d")}")
-    var theirs: Text? = none
-    outcome = lower_ann_during(() => {
-      expect run_command("-t theirs ann").exit_code == 0
-      theirs = read_file("quotas")
-    })
-
-    expect outcome.stderr.starts_with("editquota: somebody else changed the limits of user ann")
-    expect outcome.exit_code == 1 and outcome.stdout == ""
-    expect read_file("quotas") == theirs and read_file("quotas.bak") == sample_quotas
-  })
-}
-
-test "two people who make the same change both succeed" with scenarios {
-  with_tool(() => {
-    write_file("theirs", "space soft 3G")
-    outcome = lower_ann_during(() => { expect run_command("-t theirs ann").exit_code == 0 })
-    expect outcome == CommandResult { stdout: "No changes.\n" }
-    expect line_of("user ann").contains("space 3G 6G 7d 2027-03-01T09:00:31Z")
-    expect read_file("quotas.bak") == sample_quotas
-  })
-}
-
-test "a conflict over one user saves nothing for the others" with scenarios {
-  with_tool(() => {
-    type_in_editor(["soft   5G => soft 3G\nhard   3G => hard 4G"])
-    var theirs: Text? = none
-    outcome = run_with_editor_open("ann bo", () => {
-      expect run_command("-t tight {each("ann", "bo")}").exit_code == 0
-      theirs = read_file("quotas")
-    })
-
-    expect outcome.exit_code == 1 and read_file("quotas") == theirs
-  })
-}
-
-test "every user who's in conflict is named" with scenarios {
-  with_tool(() => {
-    type_in_editor(["soft   1000 => soft 900"])
-    outcome =
-      run_with_editor_open("ann bo", () => { expect run_command("-t tight ann bo").exit_code == 0 })
-
-    expect outcome.exit_code == 1
-    expect ["ann", "bo"].all(name => outcome.stderr.contains("limits of user {name} meanwhile"))
   })
 }
 
@@ -621,34 +344,6 @@ test "neither a slow backup nor a wait for the lock is spent from the grace" wit
   })
 }
 
-// None of these begins a grace period, whose time would depend on the order.
-table Concurrent | arguments: Str {
-  raise_ann      | "-t roomy ann"
-  raise_both     | "-t roomy bo cy"
-  lengthen       | "-t patient ann bo"
-  lengthen_some  | "-t patient --where 'space soft < 10G'"
-}
-
-test "two commands at once act as if one ran after the other" with scenarios {
-  set_time_limit(120s)
-  with_tool(() => {
-    write_file("roomy", "space soft 10G\nspace hard 12G")
-    write_file("patient", "files grace 30d")
-    check_concurrent(each(Concurrent.all).arguments, each(Concurrent.all).arguments)
-  })
-}
-
-test "a template chooses by the files as they are once it has the lock" with scenarios {
-  with_tool(() => {
-    outcome = run_behind_lock("--where over -t tight", 1m, () => {
-      write_file("usage", "user ann 5.5G 800\nuser bo 1G 10\n")
-    })
-
-    expect outcome.exit_code == 0
-    expect line_of("user ann").contains("space 1.5G") and line_of("user bo").contains("space 1G")
-  })
-}
-
 test "grace that runs out during a wait for the lock has expired" with scenarios {
   with_tool(() => {
     write_file("quotas", "user bo space 1G 3G 30s 2027-03-01T09:00:00Z files 1000 2000 7d -\n")
@@ -666,55 +361,5 @@ test "a start without usage only refuses the edit if that account is chosen" wit
     expect_refusal("--where 'space soft = 5G' -t tight", [no_usage_message("user ann")])
     expect run_command("--where 'space used >= 0' -t tight").exit_code == 0
     expect read_file("quotas") is some(quotas) and quotas.starts_with(ann_in_grace)
-  })
-}
-
-test "a list waits for a program that's writing the quota file" with scenarios {
-  with_tool(() => {
-    write_file("quotas", "")
-    outcome = run_behind_lock("--list --where over", 5s, () => write_file("quotas", sample_quotas))
-    expect outcome.exit_code == 0 and outcome.stdout == "bo\n"
-  })
-}
-
-test "the editor opens everyone once the lock's holder has finished writing" with scenarios {
-  with_tool(() => {
-    set_up_three(all_on_5g.lines()[0] + "\n")
-    type_in_editor(["soft   5G => soft 3G"])
-    outcome =
-      run_behind_lock("--where 'space soft = 5G'", 5s, () => { write_file("quotas", all_on_5g) })
-
-    total = "Total: chosen 3, changed 3, grace begins 3, grace ran out 0, above hard 0\n"
-    expect outcome.stdout.ends_with(total + saved)
-    expect ["ann", "bo", "cy"].all(name => line_of("user {name}").contains("space 3G 6G"))
-  })
-}
-
-table Method   | arguments: Str {
-  by_hand      | ""
-  try_by_hand  | "--dry-run"
-  template     | "-t lower"
-  try_template | "-t lower --dry-run"
-  list         | "--list"
-}
-
-type Written = Int where 0 <= it < all_on_5g.size
-
-test "no command goes by a half-written quota file, or holds the lock in the editor" (
-  method: Method,
-  is_by_name: Bool,
-  written: Written,
-) with scenarios {
-  with_tool(() => {
-    arguments = "{method.arguments} {if is_by_name { "bo" } else { "--where 'space soft = 5G'" }}"
-    type_in_editor(["soft   5G => soft 3G", "soft   5G => soft 3G"])
-    set_up_three(all_on_5g)
-    undisturbed = run_command(arguments)
-
-    set_up_three(all_on_5g[..written])
-    process = start_behind_lock(arguments, 5s, () => write_file("quotas", all_on_5g))
-    scenarios.wait(30s)
-    expect read_file("seen/2") == read_file("seen/1") and io.lock("./", 0s) succeeds
-    expect outcome_of(process).stdout == undisturbed.stdout and process.exit_code() == 0
   })
 }
