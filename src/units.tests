@@ -5,6 +5,13 @@ test parse_size {
   "2k"                  => 2048
   "1.5G"                => 1_610_612_736
   "10GB"                => 10_737_418_240
+  "1g"                  => 1_073_741_824
+  "1e3"                 => 1_000
+  "1.1K"                => 1_126
+  "1.9999K"             => 2_047
+  "0.0001K"             => none
+  "1.5"                 => none
+  "1.5B"                => none
   "9223372036854775807" => 9_223_372_036_854_775_807
   "9223372036854775808" => none
   "8192P"               => none

@@ -109,6 +109,24 @@ test "--list prints the chosen names and nothing else" with scenarios {
   })
 }
 
+test "a test of one resource ignores the other, and unlimited is above every size" with scenarios {
+  with_tool(() => {
+    write_file(
+      "quotas",
+      """
+        user ann space 1G 6G 7d 2020-01-03T09:00:00Z files 1000 2000 7d -
+        user bo space 5G 6G 7d - files 1000 2000 7d 2020-01-03T09:00:00Z
+        user cy space 5G unlimited 7d - files 1000 2000 7d 2020-01-03T09:00:00Z
+        user di space 5G 6G 7d - files 1000 2000 7d 2020-01-03T09:00:00Z
+
+        """,
+    )
+    write_file("usage", "user ann 2G 1500\nuser bo 1G 1001\nuser cy 1G 1001\nuser di 1G 1000\n")
+    expect run_command("--list --where 'files expired' --where 'space hard < unlimited'")
+      == CommandResult { stdout: "bo\n" }
+  })
+}
+
 test "a list refuses a name that's in neither file" with scenarios {
   with_tool(() => {
     expect_refusal("--list ann edd", [

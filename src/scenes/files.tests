@@ -16,6 +16,23 @@ test "a file that's missing or isn't UTF-8 stops the command before any editor" 
   })
 }
 
+test "a repeated line stops the command, even if its account isn't chosen" with scenarios {
+  with_tool(() => {
+    write_file(
+      "quotas",
+      """
+        user ann space 1G 6G 7d - files 1000 2000 7d -
+        user bo space 5G 6G 7d - files 1000 2000 7d -
+
+        user ann space 2G 6G 7d - files 1000 2000 7d -
+
+        """,
+    )
+    write_file("usage", "user bo 1G 1\n")
+    expect_refusal("--list bo", ["./quotas:4: user ann is listed twice"])
+  })
+}
+
 // The same text, as other systems' editors may save it.
 fn in_any_style(text: Str) -> Text {
   each("", "\u{feff}") + text.replace("\n", each("\n", "\r\n"))

@@ -17,6 +17,42 @@ test "the editor and the summary go by the clock to say that grace ran out" with
   })
 }
 
+test "a shorter grace may have run out already, and a soft level of 0 allows nothing"
+    with scenarios {
+  with_tool(() => {
+    write_file(
+      "quotas",
+      """
+        user ann space 1G 6G 36500d 2020-01-03T09:00:00Z files 1000 2000 7d -
+        user bo space 5G 6G 7d 2020-01-03T09:00:00Z files 1000 2000 7d -
+        user cy space 5G 6G 7d - files 1000 2000 7d -
+
+        """,
+    )
+    write_file("usage", "user ann 2G 1\nuser bo 2G 1\nuser cy 0 1\n")
+    write_file("none", "space soft 0\nspace grace 36h\n")
+    expect run_command("--all -t none") == CommandResult {
+      stdout: """
+        user ann
+          space soft: 1G -> 0
+          space grace: 36500d -> 36h
+          space: 2G in use, still over; grace began 2020-01-03T09:00:00Z, ran out 2020-01-04T21:00:00Z
+        user bo
+          space soft: 5G -> 0
+          space grace: 7d -> 36h
+          space: 2G in use, so grace begins now, and lasts 36h
+        user cy
+          space soft: 5G -> 0
+          space grace: 7d -> 36h
+        Total: chosen 3, changed 3, grace begins 1, grace ran out 1, above hard 0
+        {saved}
+        """,
+    }
+
+    expect run_command("--list --where expired") == CommandResult { stdout: "ann\n" }
+  })
+}
+
 test "grace goes by the usage when the editor closes" with scenarios {
   with_tool(() => {
     expect lower_ann_during(() => write_file("usage", "user ann 3G 800")).exit_code == 0

@@ -2,7 +2,7 @@
 import server/scenarios { CommandResult, read_file, remove_file, run_command, write_file }
 import ../helpers { sample_quotas }
 import ../main { expect_refusal, with_tool }
-import ./set_ups { saved }
+import ./set_ups { all_on_5g, saved }
 
 test "a template changes each user that's named" with scenarios {
   with_tool(() => {
@@ -65,5 +65,32 @@ test "every unknown name and every bad line of a template is reported" with scen
       "loose:1: for user ann, space hard (6G) is below space soft (7G)",
       "loose:1: for user bo, space hard (3G) is below space soft (7G)",
     ])
+  })
+}
+
+test "a hard level that's below anyone's soft level is refused by its line" with scenarios {
+  with_tool(() => {
+    write_file("quotas", all_on_5g.replace("ann space 5G", "ann space 1G"))
+    write_file("usage", "user ann 1G 1\nuser bo 1G 1\n")
+    write_file("cap", "# A lower cap\nspace hard 3G\n")
+    expect_refusal("-t cap ann bo", [
+      "cap:2: for user bo, space hard (3G) is below space soft (5G)",
+    ])
+  })
+}
+
+test "a template's values can be spelled in other ways" with scenarios {
+  with_tool(() => {
+    write_file("quotas", "\u{feff}user ann space 1025K 6G 7d - files 1000 2000 7d -\r\n")
+    write_file("usage", "user ann 1073741825 800\r\n")
+    write_file("odd", "space soft 1e3\r\nspace hard 6GB\r\nfiles grace 168h\r\n")
+    expect run_command("-t odd ann") == CommandResult {
+      stdout: """
+        user ann
+          space soft: 1025K -> 1000B
+          space: about 1.01G in use, so grace begins now, and lasts 7d
+        {saved}
+        """,
+    }
   })
 }

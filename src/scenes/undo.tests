@@ -116,6 +116,52 @@ test "an account that's only in the backup is put back by name, with --new" with
   })
 }
 
+test "an account that's put back by name doesn't get the backup's grace start" with scenarios {
+  with_tool(() => {
+    write_file("quotas", "user ann space 5G 6G 7d - files 1000 2000 7d -\n")
+    write_file("usage", "user ann 2G 800\n")
+    write_file(
+      "quotas.bak",
+      """
+        user ann space 1G 6G 7d - files 1000 2000 7d -
+        user bo space 2G 3G 14d 2020-01-03T09:00:00Z files unlimited unlimited 7d -
+
+        """,
+    )
+    expect run_command("--undo --new bo") == CommandResult {
+      stdout: """
+        user bo
+          space soft: unlimited -> 2G
+          space hard: unlimited -> 3G
+          space grace: 7d -> 14d
+        {saved}
+        """,
+    }
+
+    expect line_of("user bo") == "user bo  space 2G 3G 14d -  files unlimited unlimited 7d -"
+  })
+}
+
+test "an empty backup makes whoever is chosen unlimited" with scenarios {
+  with_tool(() => {
+    write_file("quotas", "user ann space 1G 6G 3d 2020-01-03T09:00:00Z files 1000 2000 7d -\n")
+    write_file("usage", "user ann 2G 800\n")
+    write_file("quotas.bak", "")
+    expect run_command("--undo --dry-run ann") == CommandResult {
+      stdout: """
+        user ann
+          space soft: 1G -> unlimited
+          space hard: 6G -> unlimited
+          space grace: 3d -> 7d
+          space: 2G in use, within the soft level, so grace is cleared
+          files soft: 1000 -> unlimited
+          files hard: 2000 -> unlimited
+        {dry}
+        """,
+    }
+  })
+}
+
 test "an undo that lowers a soft level begins grace now, not at the backup's start" with scenarios {
   with_tool(() => {
     write_file("roomy", "space soft 3G")
