@@ -1,7 +1,8 @@
 // What the tests of several modules start from.
 import time
 import ./accounts { Account }
-import ./changes { State }
+import ./changes { State, Wanted }
+import ./lines { Problems }
 import ./quota_file { QuotaFile }
 import ./usage
 
@@ -23,3 +24,12 @@ pub fn sample_state() -> State {
 }
 
 pub fn user(name: Str) -> Account { Account.read("user", name) }
+
+// Each problem that `attempt` fails with, after its line number.
+pub fn problems_of<E>(attempt: fn() -> Wanted fails E | Problems) -> List<Text> {
+  _ = attempt() catch Problems(problems) {
+    return problems.all.map(problem => "{problem.line_number}: {problem.message}")
+  }
+
+  []
+}

@@ -1,6 +1,6 @@
 import time
 import ./changes { Limits }
-import ./helpers { sample_now, sample_state, user }
+import ./helpers { problems_of, sample_now, sample_state, user }
 import ./quota { Limit }
 import ./quota_file { QuotaFile, Record }
 import ./usage
@@ -9,13 +9,7 @@ fn read_for_ann_and_bo(text: Str) -> Wanted {
   read(text, sample_state(), [user("ann"), user("bo")])
 }
 
-fn problems_of(text: Str) -> List<Text> {
-  _ = read_for_ann_and_bo(text) catch Problems(problems) {
-    return problems.all.map(problem => "{problem.line_number}: {problem.message}")
-  }
-
-  []
-}
+fn sheet_problems(text: Str) -> List<Text> { problems_of(() => read_for_ann_and_bo(text)) }
 
 test "the text shows usage beside each limit, and when grace began" {
   expect render(sample_state(), [user("bo")], sample_now) == """
@@ -101,7 +95,7 @@ test "text that isn't changed changes nothing" (account: Account, a: Level, b: L
   expect read(render(state, [account], sample_now), state, [account]).is_empty()
 }
 
-test problems_of {
+test sheet_problems {
   "space soft 1G"                            => [`1: expected a heading, such as "user NAME"`]
   "user\nuser ann bo"                        => [`1: expected one name after "user"`, `2: expected one name after "user"`]
   "user cy\nspace soft 9G"                   => ["1: user cy isn't being edited"]
@@ -113,14 +107,14 @@ test problems_of {
 
 test "a mistake in one block doesn't hide those in the next" {
   first = each("user cy\nspace soft 1G", "user ann\nspace soft")
-  expect problems_of("{first}\nuser bo\nspace soft 7G\nfiles hard 1")[1..] == [
+  expect sheet_problems("{first}\nuser bo\nspace soft 7G\nfiles hard 1")[1..] == [
     "4: space hard (3G) is below space soft (7G)",
     "5: files hard (1) is below files soft (1000)",
   ]
 }
 
 test "mistakes are reported in the order of their lines" {
-  expect problems_of("user ann\nspace soft 7G\nuser bo\nspace soft 7G\nspace hard 8GG") == [
+  expect sheet_problems("user ann\nspace soft 7G\nuser bo\nspace soft 7G\nspace hard 8GG") == [
     "2: space hard (6G) is below space soft (7G)",
     `5: expected a size such as 500M or 1.5G, or unlimited, but found "8GG"`,
   ]

@@ -64,14 +64,30 @@ test "if the older backup can't be put back either, that's reported, and it's ke
   expect reported > 0
 }
 
-test "after a power cut, the quota file is the old one, or else the backup is" {
+// The sample files are saved again, so that they outlast a power cut.
+fn set_up_durably(backup: Str?) {
   for name in ["quotas", "usage"] { io.save("box/{name}", io.read("box/{name}")) }
-  cut_after = each(0..=20)
+  if backup is some(text) { io.save("box/quotas.bak", text) }
+}
+
+const last_cut = 30
+
+// Cuts the power after that many steps of a save, and restarts with each amount of loss. Returns
+// whether the save said that it was made.
+fn update_with_power_cut(cut_after: Int) -> Bool {
   Disk.power_loss_after = cut_after
   is_saved = update("box", lowered_for_ann) catch _ { false }
+  if cut_after == last_cut { expect Disk.power_loss_after > 0 }  // So no step was left out.
+  Disk.restart(each(0..10))
+  is_saved
+}
+
+test "after a power cut, the quota file is the old one, or else the backup is" {
+  set_up_durably(backup: none)
+  cut_after = each(0..=20)
+  is_saved = update_with_power_cut(cut_after)
   if cut_after == 0 { expect not is_saved }
   if cut_after == 20 { expect is_saved }  // So no step was left out.
-  Disk.restart(each(0..10))
 
   if is_saved or quotas() != sample_quotas {
     expect load("box").limits(user("ann")).space.soft == :at(1)
@@ -80,15 +96,10 @@ test "after a power cut, the quota file is the old one, or else the backup is" {
 }
 
 test "after a power cut, the backup is the older one or the new one" {
-  for name in ["quotas", "usage"] { io.save("box/{name}", io.read("box/{name}")) }
-  io.save("box/quotas.bak", "older")
+  set_up_durably(backup: "older")
   has_room = each(true, false)
   if not has_room { Fs.free_bytes = sample_quotas.size + 10 }
-  cut_after = each(0..=30)
-  Disk.power_loss_after = cut_after
-  _ = update("box", lowered_for_ann) catch _ { false }
-  if cut_after == 30 { expect Disk.power_loss_after > 0 }  // So no step was left out.
-  Disk.restart(each(0..10))
+  _ = update_with_power_cut(each(0..=last_cut))
 
   backup = io.read_text("box/quotas.bak")
   expect backup == sample_quotas or (backup == "older" and quotas() == sample_quotas)
@@ -99,6 +110,16 @@ test "after a power cut, the backup is the older one or the new one" {
   if update("box", lowered_for_ann) {
     expect io.list_names("box") == ["quotas", "quotas.bak", "usage"]
   }
+}
+
+test "wherever the power is cut, the older backup is somewhere until the save is made" {
+  set_up_durably(backup: "older")
+  Fs.supports_links = each(true, false)
+  _ = update_with_power_cut(each(0..=last_cut))
+
+  expect quotas() != sample_quotas
+    or io.read_text("box/quotas.bak") == "older"
+    or io.read_text("box/quotas.bak.undo") == "older"
 }
 
 test "the backup is no easier to read than the quota file" {
@@ -221,7 +242,7 @@ test "a dry run holds no lock while the change is decided" {
   expect quotas() == sample_quotas and io.list_names("box") == ["quotas", "usage"]
 }
 
-test "the backup comes with the other files if it's needed" {
+test "for an undo, the backup comes with the other files" {
   expect update("box", lowered_for_ann)
   expect not update_or_rehearse("box", each(true, false), state => {
     expect state.backup == QuotaFile.parse(sample_quotas) and state.backup != state.file
@@ -229,24 +250,9 @@ test "the backup comes with the other files if it's needed" {
   }, undoing: current_version("box"))
 }
 
-test "a bad backup only matters if it's needed" {
+test "a bad backup only matters to an undo" {
   io.save("box/quotas.bak", "\nnonsense")
   expect load("box", undoing: current_version("box")) fails BadFile { path: "box/quotas.bak", .. }
   expect load("box").backup is none
   expect update_or_rehearse("box", each(true, false), lowered_for_ann)
-}
-
-test "wherever the power is cut, the older backup is somewhere until the save is made" {
-  for name in ["quotas", "usage"] { io.save("box/{name}", io.read("box/{name}")) }
-  io.save("box/quotas.bak", "older")
-  Fs.supports_links = each(true, false)
-  cut_after = each(0..=30)
-  Disk.power_loss_after = cut_after
-  _ = update("box", lowered_for_ann) catch _ { false }
-  if cut_after == 30 { expect Disk.power_loss_after > 0 }  // So no step was left out.
-  Disk.restart(each(0..10))
-
-  expect quotas() != sample_quotas
-    or io.read_text("box/quotas.bak") == "older"
-    or io.read_text("box/quotas.bak.undo") == "older"
 }

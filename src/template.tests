@@ -1,12 +1,8 @@
-import ./helpers { sample_state, user }
+import ./helpers { problems_of, sample_state, user }
 import ./quota { Limit }
 
-fn problems_of(text: Str) -> List<Text> {
-  _ = apply(parse(text), sample_state(), [user("ann"), user("bo")]) catch Problems(problems) {
-    return problems.all.map(problem => "{problem.line_number}: {problem.message}")
-  }
-
-  []
+fn template_problems(text: Str) -> List<Text> {
+  problems_of(() => apply(parse(text), sample_state(), [user("ann"), user("bo")]))
 }
 
 test "a template sets what it names, and leaves the rest" {
@@ -19,11 +15,12 @@ test "a template sets what it names, and leaves the rest" {
 }
 
 test "the order of the settings doesn't matter" {
-  expect problems_of(each("space soft 9G\nspace hard 9G", "space hard 9G\nspace soft 9G")) == []
+  expect template_problems(each("space soft 9G\nspace hard 9G", "space hard 9G\nspace soft 9G"))
+    == []
 }
 
 test "each limit that it would break is reported" {
-  expect problems_of("space soft 4G\nspace grace 1d\nfiles hard 999") == [
+  expect template_problems("space soft 4G\nspace grace 1d\nfiles hard 999") == [
     "3: for user ann, files hard (999) is below files soft (1000)",
     "1: for user bo, space hard (3G) is below space soft (4G)",
     "3: for user bo, files hard (999) is below files soft (1000)",
@@ -31,17 +28,17 @@ test "each limit that it would break is reported" {
 }
 
 test "a unit that's set apart isn't dropped, which would leave a size in bytes" {
-  expect problems_of("space soft 1 G") == [`1: expected three words, such as "space soft 5G"`]
+  expect template_problems("space soft 1 G") == [`1: expected three words, such as "space soft 5G"`]
 }
 
 test "no setting may be given twice" {
   (field, value) = each(("soft", "1000"), ("hard", "2000"), ("grace", "1d"))
-  expect problems_of("files {field} {value}\n".repeat(2)) == ["2: files {field} is set twice"]
+  expect template_problems("files {field} {value}\n".repeat(2)) == ["2: files {field} is set twice"]
 }
 
 test "each line with a mistake is reported" {
   text = "user ann\ndisk soft 1G\nspace limit 1G\nfiles soft many\nspace soft 1G\nspace soft 1G"
-  expect problems_of(text) == [
+  expect template_problems(text) == [
     `1: expected three words, such as "space soft 5G"`,
     `2: expected "space" or "files", but found "disk"`,
     `3: expected "soft", "hard" or "grace", but found "limit"`,
