@@ -1,18 +1,18 @@
 // Reads the quota folder's files and the template. No link in the folder can lead a read out of it.
 //
-// Whoever can write to the folder can swap in a link just after any look at it. So `links` only
-// proposes where a name leads, and the file is then reached through the open folder, which follows
-// no link at all.
+// Whoever can write to the folder can swap in a link just after any look at it. So `destinations`
+// only proposes where a name leads, and the file is then reached through the open folder, which
+// follows no link at all.
 import io
 import system { Stat }
-import ./links
+import ./destinations
 
 pub data LinkedOutside { path: Text }
 
 pub data TemplateLinkedOutside { path: Text }
 
 // Without a limit, someone who keeps swapping a name could keep a run busy for ever.
-pub const max_tries = 20
+const max_tries = 20
 
 // Calls `attempt` again if a file may just have become a link, or a link a file. An io.Error is
 // given the name `path`, which is the one that the administrator knows.
@@ -30,7 +30,8 @@ fn despite_swaps<T: Owned, E>(path: Path, attempt: fn() -> T fails E | io.Error)
 // Calls `look` with the open folder, and the name below it that `path` leads to.
 fn at_end<T: Owned>(path: Path, folder: Path, look: fn(io.Folder, Str) -> T fails io.Error) -> T {
   despite_swaps(path, () => {
-    name = links.end_inside(path, folder) else fail LinkedOutside { path: path.display() }
+    :inside(name) = destinations.of_own_file(path, folder)
+      else fail LinkedOutside { path: path.display() }
     look(io.Folder.open_to_read(folder), name)
   })
 }
@@ -65,7 +66,7 @@ fn read_outside(path: Path) -> List<u8> { io.read(path) }
 
 // A template may be anywhere, but a link in the folder can't lead out to one.
 pub fn read_template(path: Path, folder: Path) -> Text {
-  bytes = despite_swaps(path, () => match links.destination_of(path, folder) {
+  bytes = despite_swaps(path, () => match destinations.of_template(path, folder) {
     :inside(name) => io.Folder.open_to_read(folder).read(name)
     :outside(direct) => read_outside(direct)
     :linked_out => fail TemplateLinkedOutside { path: path.display() }

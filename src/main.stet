@@ -13,9 +13,8 @@ import ./confined { LinkedOutside, TemplateLinkedOutside }
 import ./editor { Draft, Stopped }
 import ./lines { Problems }
 import ./quota_file { QuotaFile }
-import ./store {
-  BadFile, BehindLink, CutOff, LinkedToBackup, NotSaved, SavedMeanwhile, Unconfirmed,
-}
+import ./save_access { BehindLink }
+import ./store { BadFile, CutOff, LinkedToBackup, NotSaved, SavedMeanwhile, Unconfirmed }
 import ./summary
 import ./template
 import ./undo
@@ -323,7 +322,7 @@ fn run(options: Options, choice: Choice, edit draft: Draft) -> Outcome {
   }
 
   folder = options.folder()
-  if not options.list and not options.dry_run { store.refuse_folder_behind_link(folder) }
+  if not options.list and not options.dry_run { save_access.refuse_folder_behind_link(folder) }
   job = Job { choice, folder, is_dry_run: options.dry_run }
   outcome: Outcome = if options.list {
     list_names(choice, folder)

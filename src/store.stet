@@ -29,8 +29,6 @@ pub fn BadFile.messages(self) -> List<Text> {
 
 pub data LinkedToBackup { quotas: Text, backup: Text }
 
-pub data BehindLink { real_path: Text }
-
 pub data SavedMeanwhile {}
 
 pub data CutOff {}
@@ -46,11 +44,6 @@ pub fn not_saved(cause: io.Error) -> NotSaved { NotSaved { reason: cause.unquote
 
 fn bad_file(path: Path, problem: Problem) -> BadFile {
   BadFile { path: path.display(), problems: [problem] }
-}
-
-// The runtime would only refuse at the save, and its advice would be to change package.stet.
-pub fn refuse_folder_behind_link(folder: Path) {
-  if links.blocks_writing(folder) { fail BehindLink { real_path: io.real_path(folder) } }
 }
 
 // The quota file at one moment. The bytes alone would miss two saves that cancel out, and the stat
@@ -126,8 +119,7 @@ pub fn load(folder: Path, undoing: Version? = none) -> State {
 // A save follows a symbolic link, so one that leads to `backup` would overwrite it. A hard link
 // does no harm, since each name is given a new file.
 fn refuse_link_to(backup: Path, quotas: Path) {
-  is_link = file_details.metadata(quotas, follow: false)?.kind == :link
-  if not is_link { return }
+  if not links.is_link(quotas) { return }
 
   // A link that can't be followed can't be written through either.
   is_same = io.is_same_file(quotas, backup) catch io.Error { reason: :denied, .. } { false }
@@ -161,9 +153,12 @@ fn back_up(folder: Path, contents: [u8]) {
   io.rename(draft, backup_path(folder))
 }
 
-// The system says that `from` is missing if it's replaced during the call.
+// The system says that `from` is missing if it's replaced during the call. After this many tries,
+// it's taken to be so.
+const max_hard_link_tries = 20
+
 fn make_hard_link(from: Path, at: Path) {
-  for _ in 1..confined.max_tries {
+  for _ in 1..max_hard_link_tries {
     return file_details.make_hard_link(from, at) catch io.Error { reason: :missing, .. } {
       continue
     }
