@@ -1,5 +1,6 @@
 // Works out where a read leads for now: to a file in the quota folder, or out of it.
 import io
+import ./layout
 import ./links { Link, Route, names_in }
 import ./save_access
 
@@ -30,7 +31,7 @@ fn end_of(route: Route, top: Str, path: Path) -> Destination {
 // `path` is a name in `folder`, so it's either inside or linked out. A link outside may only be on
 // its way as another name for the folder, or for one above it.
 pub fn of_own_file(path: Path, folder: Path) -> Destination {
-  name = names_in(path.display()).last_items(1).join("")
+  name = layout.name_of(path)
   if not links.is_link(path) { return :inside(name) }
   {
     top = io.real_path(folder)

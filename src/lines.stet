@@ -4,6 +4,16 @@ pub data Problem { line_number: Int, message: Text }
 
 pub data Problems { all: List<Problem> }
 
+pub data BadFile { path: Text, problems: List<Problem> }
+
+pub fn BadFile.messages(self) -> List<Text> {
+  @problems.map(problem => "{@path}:{problem.line_number}: {problem.message}")
+}
+
+pub fn bad_file(path: Path, problem: Problem) -> BadFile {
+  BadFile { path: path.display(), problems: [problem] }
+}
+
 // Why a line is refused. Whoever reads the whole text knows the line's number.
 pub data BadLine { message: Text }
 

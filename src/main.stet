@@ -11,10 +11,11 @@ import ./choice { Choice, Unknown, UnknownExcepted }
 import ./conditions { Condition }
 import ./confined { LinkedOutside, TemplateLinkedOutside }
 import ./editor { Draft, Stopped }
-import ./lines { Problems }
+import ./layout
+import ./lines { BadFile, Problems }
 import ./quota_file { QuotaFile }
 import ./save_access { BehindLink }
-import ./store { BadFile, CutOff, LinkedToBackup, NotSaved, SavedMeanwhile, Unconfirmed }
+import ./store { CutOff, LinkedToBackup, NotSaved, SavedMeanwhile, Unconfirmed }
 import ./summary
 import ./template
 import ./undo
@@ -337,7 +338,7 @@ fn run(options: Options, choice: Choice, edit draft: Draft) -> Outcome {
 
   match outcome {
     :saved =>
-      Console.print("Saved. The old quota file is in {store.backup_path(folder).display()}.")
+      Console.print("Saved. The old quota file is in {layout.backup_path(folder).display()}.")
     :previewed => Console.print("Dry run: nothing was saved.")
     :unchanged => Console.print("No changes.")
     :nobody_chosen => Console.print("No accounts match.")
@@ -397,8 +398,8 @@ fn run_and_report(options: Options, choice: Choice) -> u8 {
       }
       Unconfirmed(save) => complain("{save.cause.unquoted()}, so the edit may not have been saved")
       SavedMeanwhile(_) => complain("somebody else saved meanwhile, so nothing was changed")
-      CutOff(_) => {
-        advice = "renaming quotas.bak.undo to quotas.bak brings the backup back"
+      CutOff(names) => {
+        advice = "renaming {names.older_backup} to {names.backup} brings the backup back"
         complain("a save was cut off, so nothing was changed. In the quota folder, {advice}")
       }
       BehindLink(folder) => {

@@ -1,37 +1,26 @@
 // The folder that holds the quota file, its backup and the usage file.
 import file_changes { Snapshot }
 import file_details
-import file_trees
 import io
 import system { Stat }
 import unix { Metadata }
 import ./changes { State, Wanted }
 import ./confined { LinkedOutside }
-import ./lines { Problem }
+import ./layout {
+  backup_path, is_unfinished_quotas, lock_path, new_backup_path, older_backup_path, quotas_path,
+  usage_path,
+}
+import ./lines { bad_file }
 import ./links
 import ./quota_file { QuotaFile, keeps_other_lines }
 import ./usage
-
-pub fn quotas_path(folder: Path) -> Path { "{folder}/quotas" }
-pub fn backup_path(folder: Path) -> Path { "{folder}/quotas.bak" }
-fn usage_path(folder: Path) -> Path { "{folder}/usage" }
-fn lock_path(folder: Path) -> Path { "{folder}/" }  // It's the folder itself that's locked.
-
-// The working files, which hold the new backup and the older one during a save.
-fn draft_path(folder: Path) -> Path { "{folder}/quotas.bak.new" }
-fn spare_path(folder: Path) -> Path { "{folder}/quotas.bak.undo" }
-
-pub data BadFile { path: Text, problems: List<Problem> }
-
-pub fn BadFile.messages(self) -> List<Text> {
-  @problems.map(problem => "{@path}:{problem.line_number}: {problem.message}")
-}
 
 pub data LinkedToBackup { quotas: Text, backup: Text }
 
 pub data SavedMeanwhile {}
 
-pub data CutOff {}
+// Both are names in the folder.
+pub data CutOff { backup: Text, older_backup: Text }
 
 // A save failed without changing the quota file. The backup is as it was too, unless there's a
 // `restore_error`.
@@ -41,10 +30,6 @@ pub data NotSaved { reason: Text, restore_error: io.Error? = none }
 pub data Unconfirmed { cause: io.Error }
 
 pub fn not_saved(cause: io.Error) -> NotSaved { NotSaved { reason: cause.unquoted() } }
-
-fn bad_file(path: Path, problem: Problem) -> BadFile {
-  BadFile { path: path.display(), problems: [problem] }
-}
 
 // The quota file at one moment. The bytes alone would miss two saves that cancel out, and the stat
 // alone would miss a write that keeps the size and the time.
@@ -66,11 +51,15 @@ fn refuse_save_since(version: Version, folder: Path, quotas_text: Str) {
   if version.bytes != quotas_text.bytes or version.stat != stat { fail SavedMeanwhile {} }
 }
 
-// Between its backup and its replacement, a save has the older backup only as the spare.
+// Between its backup and its replacement, a save has the older backup only in a working file.
 fn refuse_cut_off_save(folder: Path, quotas_text: Str, backup_text: Str) {
   if backup_text != quotas_text { return }
-  older = confined.read_if_there(spare_path(folder), folder) else return
-  if older != quotas_text.bytes { fail CutOff {} }
+  older = confined.read_if_there(older_backup_path(folder), folder) else return
+  if older == quotas_text.bytes { return }
+  fail CutOff {
+    backup: layout.name_of(backup_path(folder)),
+    older_backup: layout.name_of(older_backup_path(folder)),
+  }
 }
 
 fn read_backup(folder: Path, quotas_text: Str) -> QuotaFile {
@@ -129,7 +118,7 @@ fn refuse_link_to(backup: Path, quotas: Path) {
 }
 
 fn refuse_links_to_backup(folder: Path) {
-  for path in [backup_path(folder), draft_path(folder), spare_path(folder)] {
+  for path in [backup_path(folder), new_backup_path(folder), older_backup_path(folder)] {
     refuse_link_to(path, quotas_path(folder))
   }
 }
@@ -147,10 +136,10 @@ fn back_up(folder: Path, contents: [u8]) {
 
   claim if succeeds { io.rename returned _ }
 
-  draft = draft_path(folder)
-  io.remove(draft)  // A crash may have left one.
-  io.stage(quotas_path(folder), contents, at: draft)
-  io.rename(draft, backup_path(folder))
+  new_backup = new_backup_path(folder)
+  io.remove(new_backup)  // A crash may have left one.
+  io.stage(quotas_path(folder), contents, at: new_backup)
+  io.rename(new_backup, backup_path(folder))
 }
 
 // The system says that `from` is missing if it's replaced during the call. After this many tries,
@@ -169,23 +158,19 @@ fn make_hard_link(from: Path, at: Path) {
 
 // Keeps the backup under a second name, so that it can be put back. A hard link takes no space, so
 // it's only copied where one can't be made.
-fn keep_spare(folder: Path) {
-  (backup, spare) = (backup_path(folder), spare_path(folder))
-  io.remove(spare, durable: false)  // A crash may have left one.
-  make_hard_link(backup, spare) catch _ {
-    io.stage(backup, confined.read(backup, folder), at: spare)
+fn keep_older_backup(folder: Path) {
+  (backup, older) = (backup_path(folder), older_backup_path(folder))
+  io.remove(older, durable: false)  // A crash may have left one.
+  make_hard_link(backup, older) catch _ {
+    io.stage(backup, confined.read(backup, folder), at: older)
   }
 }
 
 // One that can't be removed does no harm, and is left for the next save.
 fn remove_working_files(folder: Path) {
-  for path in [draft_path(folder), spare_path(folder)] {
+  for path in [new_backup_path(folder), older_backup_path(folder)] {
     as_cleanup(() => io.remove(path, durable: false)) catch _ {}
   }
-}
-
-fn is_unfinished_quotas(name: Str) -> Bool {
-  name.starts_with(".quotas.") and file_trees.is_unfinished(name)
 }
 
 // A failing disk can stop a replacement from removing its own hidden file.
@@ -206,7 +191,7 @@ fn restore_backup(folder: Path, older: Metadata?) {
     if older is none {
       io.remove(backup, durable: false)
     } else {
-      io.rename(spare_path(folder), backup, durable: false)
+      io.rename(older_backup_path(folder), backup, durable: false)
     }
   })
 }
@@ -241,7 +226,7 @@ fn save(folder: Path, old_text: Str, state: State, wanted: Wanted) {
   refuse_links_to_backup(folder)
   older = file_details.metadata(backup_path(folder), follow: false)
   {
-    if older is not none { keep_spare(folder) }
+    if older is not none { keep_older_backup(folder) }
     back_up(folder, old_text)
 
     // The clock is read after all that may wait, so that nobody's grace is spent on that.
@@ -321,14 +306,15 @@ pub fn update<E>(
 
   // Only the backup and the working files are removed or renamed.
   claim before io.remove(path, _) {
-    path == draft_path(folder)
-      or path == spare_path(folder)
+    path == new_backup_path(folder)
+      or path == older_backup_path(folder)
       or path == backup_path(folder)
       or last is_unfinished_quotas returned true
   }
 
   claim before io.rename(from, to, _) {
-    (from == draft_path(folder) or from == spare_path(folder)) and to == backup_path(folder)
+    (from == new_backup_path(folder) or from == older_backup_path(folder))
+      and to == backup_path(folder)
   }
 
   // The time that new grace periods get is within a second after the clock's latest reading.

@@ -3,6 +3,7 @@ import system { FakeDisk }
 import tasks
 import ./changes { Limits }
 import ./helpers { sample_quotas, sample_usage, user }
+import ./lines { BadFile }
 import ./quota { Limit }
 
 fn sample_disk() -> FakeDisk {
