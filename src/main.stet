@@ -15,7 +15,8 @@ import ./layout
 import ./lines { BadFile, Problems }
 import ./quota_file { QuotaFile }
 import ./save_access { BehindLink }
-import ./store { CutOff, LinkedToBackup, NotSaved, SavedMeanwhile, Unconfirmed }
+import ./saving { LinkedToBackup, NotSaved, Unconfirmed }
+import ./store { CutOff, NotLocked, SavedMeanwhile }
 import ./summary
 import ./template
 import ./undo
@@ -165,7 +166,7 @@ fn review(plan: Plan, choice: Choice, state: State, now: Moment) {
     report += summary.total_line(state, plan.wanted, plan.chosen_count, now)
   }
 
-  io.write_stdout(report) catch e { fail store.not_saved(e) }
+  io.write_stdout(report) catch e { fail saving.not_saved(e) }
 }
 
 // Shows a summary of the limits that `decide` chooses, and then saves them, unless it's a dry run.
@@ -291,7 +292,7 @@ fn edit_by_hand(job: Job, edit draft: Draft) -> Outcome {
   }) catch failure {
     // Both files were fine when the editor opened, so it's the save that has failed.
     match failure {
-      io.Error(e) => fail store.not_saved(e)
+      io.Error(e) => fail saving.not_saved(e)
       BadFile(file) => fail NotSaved { reason: file.messages().join("; ") }
       else => fail failure
     }
@@ -309,7 +310,8 @@ fn run(options: Options, choice: Choice, edit draft: Draft) -> Outcome {
   claim if options.dry_run or options.list { store.update never called }
   claim if options.list { editor.run_editor never called }
 
-  // Apart from the template, no text is read before the lock has been waited for.
+  // No file of the folder's is read as text before the lock has been waited for. The template is
+  // read before that, and so are the bytes of `quotas` that an undo keeps for comparing.
   claim before confined.read_text(_, _) { io.lock returned _ or io.Folder.lock returned _ }
 
   // The folder that files are read through is the quota folder.
@@ -390,6 +392,7 @@ fn run_and_report(options: Options, choice: Choice) -> u8 {
       io.Error(e) => complain(e.unquoted())
       Stopped(stopped) => complain_of_editor(stopped)
       BadFile(file) => for message in file.messages() { complain(message) }
+      NotLocked(lock) => complain("{lock.cause.unquoted()}, so nothing was changed")
       NotSaved(save) => {
         complain("{save.reason}, so nothing was changed")
         if save.restore_error is some(e) {

@@ -1,35 +1,25 @@
-// The folder that holds the quota file, its backup and the usage file.
+// Reads and updates the quota folder under its lock.
 import file_changes { Snapshot }
 import file_details
 import io
 import system { Stat }
-import unix { Metadata }
 import ./changes { State, Wanted }
-import ./confined { LinkedOutside }
+import ./confined
 import ./layout {
   backup_path, is_unfinished_quotas, lock_path, new_backup_path, older_backup_path, quotas_path,
   usage_path,
 }
 import ./lines { bad_file }
-import ./links
 import ./quota_file { QuotaFile, keeps_other_lines }
+import ./saving { not_saved }
 import ./usage
 
-pub data LinkedToBackup { quotas: Text, backup: Text }
+pub data NotLocked { cause: io.Error }
 
 pub data SavedMeanwhile {}
 
 // Both are names in the folder.
 pub data CutOff { backup: Text, older_backup: Text }
-
-// A save failed without changing the quota file. The backup is as it was too, unless there's a
-// `restore_error`.
-pub data NotSaved { reason: Text, restore_error: io.Error? = none }
-
-// A save failed when it was too late to be sure that the quota file is unchanged.
-pub data Unconfirmed { cause: io.Error }
-
-pub fn not_saved(cause: io.Error) -> NotSaved { NotSaved { reason: cause.unquoted() } }
 
 // The quota file at one moment. The bytes alone would miss two saves that cancel out, and the stat
 // alone would miss a write that keeps the size and the time.
@@ -101,145 +91,11 @@ pub fn load(folder: Path, undoing: Version? = none) -> State {
   }
 
   // `io.lock` would need package.stet's leave to write there.
-  _lock = io.Folder.open_to_read(lock_path(folder)).lock(shared: true) catch e { fail not_saved(e) }
+  _lock = io.Folder.open_to_read(lock_path(folder)).lock(shared: true) catch cause {
+    fail NotLocked { cause }
+  }
+
   state_of(folder, confined.read_text(quotas_path(folder), folder), undoing)
-}
-
-// A save follows a symbolic link, so one that leads to `backup` would overwrite it. A hard link
-// does no harm, since each name is given a new file.
-fn refuse_link_to(backup: Path, quotas: Path) {
-  if not links.is_link(quotas) { return }
-
-  // A link that can't be followed can't be written through either.
-  is_same = io.is_same_file(quotas, backup) catch io.Error { reason: :denied, .. } { false }
-  if is_same {
-    fail LinkedToBackup { quotas: quotas.display(), backup: backup.display() }
-  }
-}
-
-fn refuse_links_to_backup(folder: Path) {
-  for path in [backup_path(folder), new_backup_path(folder), older_backup_path(folder)] {
-    refuse_link_to(path, quotas_path(folder))
-  }
-}
-
-// It's staged and not just saved, so that it gets the quota file's owner and permissions.
-fn back_up(folder: Path, contents: [u8]) {
-  // The file that holds these contents is the one that becomes the backup, and durably.
-  claim before io.rename(from, to, is_durable) {
-    last io.stage(_, staged, at, _) returned _
-      and staged == contents
-      and from == at
-      and to == backup_path(folder)
-      and is_durable
-  }
-
-  claim if succeeds { io.rename returned _ }
-
-  new_backup = new_backup_path(folder)
-  io.remove(new_backup)  // A crash may have left one.
-  io.stage(quotas_path(folder), contents, at: new_backup)
-  io.rename(new_backup, backup_path(folder))
-}
-
-// The system says that `from` is missing if it's replaced during the call. After this many tries,
-// it's taken to be so.
-const max_hard_link_tries = 20
-
-fn make_hard_link(from: Path, at: Path) {
-  for _ in 1..max_hard_link_tries {
-    return file_details.make_hard_link(from, at) catch io.Error { reason: :missing, .. } {
-      continue
-    }
-  }
-
-  file_details.make_hard_link(from, at)
-}
-
-// Keeps the backup under a second name, so that it can be put back. A hard link takes no space, so
-// it's only copied where one can't be made.
-fn keep_older_backup(folder: Path) {
-  (backup, older) = (backup_path(folder), older_backup_path(folder))
-  io.remove(older, durable: false)  // A crash may have left one.
-  make_hard_link(backup, older) catch _ {
-    io.stage(backup, confined.read(backup, folder), at: older)
-  }
-}
-
-// One that can't be removed does no harm, and is left for the next save.
-fn remove_working_files(folder: Path) {
-  for path in [new_backup_path(folder), older_backup_path(folder)] {
-    as_cleanup(() => io.remove(path, durable: false)) catch _ {}
-  }
-}
-
-// A failing disk can stop a replacement from removing its own hidden file.
-fn remove_unfinished_quotas(folder: Path) {
-  as_cleanup(() => {
-    for name in io.list_names(folder) {
-      if is_unfinished_quotas(name) { io.remove("{folder}/{name}", durable: false) }
-    }
-  }) catch _ {}
-}
-
-// Makes the backup what it was before the save, which is `older`. This writes and syncs nothing, so
-// it works on a full disk.
-fn restore_backup(folder: Path, older: Metadata?) {
-  backup = backup_path(folder)
-  as_cleanup(() => {
-    if file_details.metadata(backup, follow: false)?.inode == older?.inode { return }
-    if older is none {
-      io.remove(backup, durable: false)
-    } else {
-      io.rename(older_backup_path(folder), backup, durable: false)
-    }
-  })
-}
-
-// Only fails with an io.Error if it has left the quota file alone.
-fn replace_quotas(folder: Path, old_text: Str, new_text: Str) {
-  // This fails if a program that ignores the lock has written the file since it was read.
-  seen = Snapshot { bytes: copy old_text.bytes }
-  seen.replace_if_unchanged(quotas_path(folder), new_text) catch cause {
-    if cause.reason is :changed { fail cause }
-
-    // The last sync can fail with the new file already in place.
-    current = as_cleanup(() => confined.read(quotas_path(folder), folder)) catch e {
-      // The runtime denies a write through a link out of the folder before it begins.
-      if e is LinkedOutside(_) and cause.reason is :denied { fail cause }
-      fail Unconfirmed { cause }
-    }
-
-    if current == old_text.bytes { fail cause }
-    remove_working_files(folder)
-    fail Unconfirmed { cause }
-  }
-}
-
-// Grace starts are kept in whole seconds. Rounding down would put one before the change.
-fn moment_of_change() -> Moment { Clock.now().round_up(1s) }
-
-fn save(folder: Path, old_text: Str, state: State, wanted: Wanted) {
-  // Once the quota file has been replaced, its backup stays.
-  claim before restore_backup(_, _) { not Snapshot.replace_if_unchanged returned _ }
-
-  refuse_links_to_backup(folder)
-  older = file_details.metadata(backup_path(folder), follow: false)
-  {
-    if older is not none { keep_older_backup(folder) }
-    back_up(folder, old_text)
-
-    // The clock is read after all that may wait, so that nobody's grace is spent on that.
-    changed = state.changed_records(wanted, moment_of_change())
-    replace_quotas(folder, old_text, state.file.text_with(changed))
-  } catch io.Error(cause) {
-    restore_backup(folder, older) catch e { fail NotSaved { ..not_saved(cause), restore_error: e } }
-    remove_working_files(folder)
-    remove_unfinished_quotas(folder)
-    fail cause
-  }
-
-  remove_working_files(folder)
 }
 
 // Sets the limits that `decide` chooses from the latest state, while other runs wait. Returns
@@ -252,7 +108,7 @@ pub fn update<E>(
 ) -> Bool {
   // The quota file is only replaced once the contents that it's expected to have are backed up.
   claim before Snapshot.replace_if_unchanged(seen, path, _, _) {
-    last back_up(backup_folder, contents) returned _
+    last saving.back_up(backup_folder, contents) returned _
       and seen.bytes == contents
       and backup_folder == folder
       and path == quotas_path(folder)
@@ -323,9 +179,9 @@ pub fn update<E>(
   } except [decide]
 
   // That reading is taken once the backup is done, so a slow backup costs nobody any grace.
-  claim before Clock.now() { back_up returned _ } except [decide]
+  claim before Clock.now() { saving.back_up returned _ } except [decide]
 
-  _lock = io.lock(lock_path(folder)) catch e { fail not_saved(e) }
+  _lock = io.lock(lock_path(folder)) catch cause { fail NotLocked { cause } }
   old_text = confined.read_text(quotas_path(folder), folder)
   state = state_of(folder, old_text, undoing)
   wanted = decide(state)
@@ -335,7 +191,7 @@ pub fn update<E>(
     return false
   }
 
-  save(folder, old_text, state, wanted) catch io.Error(e) { fail not_saved(e) }
+  saving.save(folder, old_text, state, wanted) catch io.Error(e) { fail not_saved(e) }
   true
 }
 
@@ -347,7 +203,7 @@ fn rehearse<E>(
 ) -> Bool {
   state = load(folder, undoing)
   if not state.is_changed_by(decide(state)) { return false }
-  refuse_links_to_backup(folder) catch io.Error(e) { fail not_saved(e) }
+  saving.refuse_links_to_backup(folder) catch io.Error(e) { fail not_saved(e) }
   true
 }
 

@@ -2,9 +2,11 @@ import file_details
 import system { FakeDisk }
 import tasks
 import ./changes { Limits }
+import ./confined { LinkedOutside }
 import ./helpers { sample_quotas, sample_usage, user }
 import ./lines { BadFile }
 import ./quota { Limit }
+import ./saving { LinkedToBackup, NotSaved }
 
 fn sample_disk() -> FakeDisk {
   var disk = FakeDisk.new()

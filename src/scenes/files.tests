@@ -16,6 +16,14 @@ test "a file that's missing or isn't UTF-8 stops the command before any editor" 
   })
 }
 
+test "a folder that can't be locked stops every command" with scenarios {
+  with_tool(() => {
+    expect_refusal("-d nowhere {each("", "--list", "--dry-run", "-t tight", "--undo")} ann", [
+      "nowhere/: no such file or folder, so nothing was changed",
+    ])
+  })
+}
+
 test "a repeated line stops the command, even if its account isn't chosen" with scenarios {
   with_tool(() => {
     write_file(
