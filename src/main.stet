@@ -1,22 +1,18 @@
 import cli
-import exec { ExitStatus }
 import file_changes { Snapshot }
 import io
 import sockets
-import system
 import user
 import ./changes { State }
-import ./choice { Choice, Unknown, UnknownExcepted }
+import ./choice { Choice }
 import ./command_line { Options, read_options }
-import ./confined { LinkedOutside, TemplateLinkedOutside }
-import ./editor { Draft, Stopped }
-import ./jobs { Conflict, DraftInFolder, Job, NoUsage }
-import ./layout
-import ./lines { BadFile }
+import ./confined
+import ./editor { Draft }
+import ./jobs { Job }
+import ./messages
 import ./quota_file { QuotaFile }
-import ./save_access { BehindLink }
-import ./saving { LinkedToBackup, NotSaved, Unconfirmed }
-import ./store { CutOff, NotLocked, SavedMeanwhile }
+import ./save_access
+import ./store
 import ./summary
 
 // Apart from the editor's temporary files, everything is written by the function that backs up
@@ -88,107 +84,20 @@ fn run(options: Options, choice: Choice, edit draft: Draft) {
   }
 
   if outcome is not :previewed { draft = :nothing }  // Nothing that was typed is left to save.
-  match outcome {
-    :saved =>
-      Console.print("Saved. The old quota file is in {layout.backup_path(folder).display()}.")
-    :previewed => Console.print("Dry run: nothing was saved.")
-    :unchanged => Console.print("No changes.")
-    :nobody_chosen => Console.print("No accounts match.")
-  }
-}
-
-fn complain(message: Str) { Log.line("editquota: {system.unquoted_line(message)}") }
-
-fn ending_text(status: ExitStatus) -> Text {
-  match status {
-    :exited(code) => "exited with code {code}"
-    :killed(signal) => "was killed by signal {signal}"
-    :canceled => "was stopped"
-    :failed(reason) => "couldn't be run ({reason})"
-    else => "couldn't be run ({status})"
-  }
-}
-
-fn complain_of_editor(stopped: Stopped) {
-  match stopped {
-    :no_editor => complain("set VISUAL or EDITOR to the editor that you want")
-    :editor_failed(status) => complain("the editor {ending_text(status)}, so nothing was changed")
-    :gave_up(problems) => {
-      for problem in problems { complain("line {problem.line_number}: {problem.message}") }
-      complain("the text still has errors, so nothing was changed")
-    }
-  }
-}
-
-// Returns false if the text is lost.
-fn report_draft(draft: Draft) -> Bool {
-  kept = as_cleanup(() => draft.keep()) catch e {
-    complain("your text couldn't be kept: {e.unquoted()}")
-    return false
-  }
-
-  if kept is some(path) { complain("your text is in {path}") }
-  true
+  messages.print_outcome(outcome, folder)
 }
 
 // Returns the exit code.
 fn run_and_report(options: Options, choice: Choice) -> u8 {
   var draft = Draft.nothing
-  run(options, choice, edit draft) catch failure {
-    match failure {
-      io.Error(e) => complain(e.unquoted())
-      Stopped(stopped) => complain_of_editor(stopped)
-      BadFile(file) => for message in file.messages() { complain(message) }
-      NotLocked(lock) => complain("{lock.cause.unquoted()}, so nothing was changed")
-      NotSaved(save) => {
-        complain("{save.reason}, so nothing was changed")
-        if save.restore_error is some(e) {
-          complain("but the backup couldn't be put back as it was: {e.unquoted()}")
-        }
-      }
-      Unconfirmed(save) => complain("{save.cause.unquoted()}, so the edit may not have been saved")
-      SavedMeanwhile(_) => complain("somebody else saved meanwhile, so nothing was changed")
-      CutOff(names) => {
-        advice = "renaming {names.older_backup} to {names.backup} brings the backup back"
-        complain("a save was cut off, so nothing was changed. In the quota folder, {advice}")
-      }
-      BehindLink(folder) => {
-        problem =
-          "can't save through a link in the current folder, a temporary one or the quota folder"
-        complain("{problem}, so nothing was changed. Use --dir {folder.real_path}")
-      }
-      LinkedOutside(link) => complain("{link.path} is a link to a file outside its folder")
-      TemplateLinkedOutside(link) => {
-        problem = "{link.path} goes by a link out of the quota folder"
-        advice = "Name the template by its own path, or keep the link in another folder"
-        complain("{problem}, so nothing was changed. {advice}")
-      }
-      LinkedToBackup(link) => {
-        problem = "{link.quotas} is a link to the same file as {link.backup}"
-        complain("{problem}, so nothing was changed. Make it a copy")
-      }
-      Unknown(unknown) => for account in unknown.accounts {
-        complain("{account} has no quota and no usage. If the name is right, add --new")
-      }
-      UnknownExcepted(unknown) => for account in unknown.accounts {
-        complain("{account} has no quota and no usage, so --except can't leave it out")
-      }
-      DraftInFolder(_) => {
-        complain("a dry run can't keep your text in the quota folder. Set TMPDIR to another one")
-      }
-      Conflict(conflict) => for account in conflict.accounts {
-        complain("somebody else changed the limits of {account} meanwhile, so nothing was changed")
-      }
-      NoUsage(missing) => for account in missing.accounts {
-        complain("{account} has a grace start but no line in usage, so nothing was changed")
-      }
-    }
-
-    _ = report_draft(draft)
+  is_done = messages.explain_any_failure(() => run(options, choice, edit draft))
+  kept = as_cleanup(() => draft.keep()) catch e {
+    messages.report_lost_text(e)
     return 1
   }
 
-  if report_draft(draft) { 0 } else { 1 }
+  if kept is some(path) { messages.report_kept_text(path) }
+  if is_done { 0 } else { 1 }
 }
 
 fn main() -> u8 {
