@@ -53,7 +53,11 @@ pub fn report_lost_text(cause: io.Error) {
 
 // Returns whether `work` succeeded.
 pub fn explain_any_failure(
-  work: fn() fails io.Error | BadFile | Stopped | NotLocked | NotSaved | Unconfirmed | SavedMeanwhile | CutOff | BehindLink | LinkedOutside | TemplateLinkedOutside | LinkedToBackup | Unknown | UnknownExcepted | DraftInFolder | Conflict | NoUsage,
+  work: fn() fails io.Error | BadFile | LinkedOutside | TemplateLinkedOutside  // reading
+    | Unknown | UnknownExcepted | Conflict | NoUsage  // the accounts
+      | Stopped | DraftInFolder | SavedMeanwhile | CutOff  // the editor, or an undo
+        // the lock, or the save
+        | NotLocked | NotSaved | Unconfirmed | BehindLink | LinkedToBackup,
 ) -> Bool {
   work() catch failure {
     match failure {
