@@ -10,8 +10,8 @@ pub type Limits = ByResource<Limit>
 // The limits that the administrator wants each account to have.
 pub type Wanted = Map<Account, Limits>
 
-// The quota file and the usage, as they were read. The backup is only read for an undo.
-pub data State { file: QuotaFile, usage: Usage, backup: QuotaFile? = none }
+// The quota file and the usage, as they were read.
+pub data State { file: QuotaFile, usage: Usage }
 
 const no_quota = Quota { limit: Limit(:unlimited, :unlimited, 24h * 7) }
 

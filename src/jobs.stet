@@ -1,5 +1,4 @@
 // Runs an edit, from choosing the accounts to the save, or lists those that would be chosen.
-import file_changes { Snapshot }
 import io
 import ./accounts { Account }
 import ./changes { State, Wanted }
@@ -8,10 +7,9 @@ import ./confined
 import ./editor { Draft }
 import ./lines { BadFile, Problems }
 import ./saving { NotSaved }
-import ./store
+import ./store { Locked }
 import ./summary
 import ./template
-import ./undo
 
 pub data Conflict { accounts: List<Account> }
 pub data NoUsage { accounts: List<Account> }
@@ -21,12 +19,23 @@ pub data DraftInFolder {}
 pub data Job { choice: Choice, folder: Path, is_dry_run: Bool }
 
 // The limits that are wanted, and how many accounts were chosen for the edit.
-data Plan { wanted: Wanted, chosen_count: Size }
+pub data Plan { wanted: Wanted, chosen_count: Size }
 
 pub type Outcome = saved | previewed | unchanged | nobody_chosen
 
-// Refuses the plan, or prints what it will do.
-fn review(plan: Plan, choice: Choice, state: State, now: Moment) {
+pub fn Job.lock(self) -> Locked {
+  if @is_dry_run { store.lock_to_read(@folder) } else { store.lock_to_save(@folder) }
+}
+
+// Whether the job has waited for any other run to finish saving.
+pub spec fn Job.has_locked(self) -> Bool {
+  if @is_dry_run { io.Folder.lock returned _ } else { store.has_locked_to_save(@folder) }
+}
+
+// Refuses the plan that `decide` makes, or prints what it will do.
+fn review<E>(choice: Choice, state: State, decide: fn(Moment) -> Plan fails E) -> Plan {
+  now = Clock.now()  // This is only for the tests and the summary. The store times the change.
+  plan = decide(now)
   unmeasured = state.starts_without_usage(plan.wanted)
   if not unmeasured.is_empty() { fail NoUsage { accounts: unmeasured } }
   var report = summary.text(state, plan.wanted, now)
@@ -35,25 +44,40 @@ fn review(plan: Plan, choice: Choice, state: State, now: Moment) {
   }
 
   io.write_stdout(report) catch e { fail saving.not_saved(e) }
+  plan
+}
+
+fn Plan.outcome_without_changes(self) -> Outcome {
+  if @chosen_count == 0 { :nobody_chosen } else { :unchanged }
 }
 
 // Shows a summary of the limits that `decide` chooses, and then saves them, unless it's a dry run.
-fn commit<E>(
+pub fn commit<E>(
   job: Job,
-  decide: fn(State, Moment) -> Plan fails E,
-  undoing: store.Version? = none,
+  take locked: Locked,
+  state: State,
+  decide: fn(Moment) -> Plan fails E,
 ) -> Outcome {
-  var is_anyone_chosen = false
-  has_changes = store.update_or_rehearse(job.folder, job.is_dry_run, state => {
-    now = Clock.now()  // This is only for the tests and the summary. The store times the change.
-    plan = decide(state, now)
-    is_anyone_chosen = plan.chosen_count > 0
-    review(plan, job.choice, state, now)
-    plan.wanted
-  }, undoing)
+  proved require locked.is_source_of(state)
 
-  if not is_anyone_chosen { return :nobody_chosen }
-  if not has_changes { :unchanged } else if job.is_dry_run { :previewed } else { :saved }
+  if job.is_dry_run {
+    _ = take locked  // A slow reader of the summary then holds nobody up.
+    plan = review(job.choice, state, decide)
+    has_changes = store.rehearse(job.folder, state, plan.wanted)
+    return if has_changes { :previewed } else { plan.outcome_without_changes() }
+  }
+
+  plan = review(job.choice, state, decide)
+  if store.update(locked, state, plan.wanted) { :saved } else { plan.outcome_without_changes() }
+}
+
+// For an edit that only goes by `quotas` and `usage`.
+fn lock_and_commit<E>(job: Job, decide: fn(State, Moment) -> Plan fails E) -> Outcome {
+  claim before io.Folder.read(_, _, _) { job.has_locked() }
+
+  locked = job.lock()
+  state = locked.read_state()
+  commit(job, locked, state, now => decide(state, now))
 }
 
 pub fn apply_template(job: Job, path: Path) -> Outcome {
@@ -73,57 +97,13 @@ pub fn apply_template(job: Job, path: Path) -> Outcome {
 
   {
     settings = template.parse(confined.read_template(path, job.folder))
-    commit(job, (state, now) => {
+    lock_and_commit(job, (state, now) => {
       chosen = job.choice.accounts(state, now)
       Plan { wanted: template.apply(settings, state, chosen), chosen_count: chosen.size }
     })
   } catch Problems(problems) {
     fail BadFile { path: path.display(), problems: problems.all }
   }
-}
-
-pub fn apply_backup(job: Job) -> Outcome {
-  // What's saved is the limits in the backup that the store has just read.
-  claim before State.changed_records(_, saved, _) {
-    last store.read_backup(folder, _) returned backup
-      and folder == job.folder
-      and every account, limits in saved { undo.is_as_in(backup, account, limits) }
-  }
-
-  // They're given to exactly those who are chosen by the files that they're saved over.
-  claim before State.changed_records(latest, saved, _) {
-    last Choice.accounts(_, _, now) returned _ and every account: Account {
-      saved.has(account) == job.choice.includes(latest, account, now)
-    }
-  }
-
-  // "No changes" goes by the same limits, for everyone who's chosen.
-  claim before State.is_changed_by(latest, compared) {
-    last store.read_backup returned backup
-      and last Choice.accounts(_, _, now) returned _
-      and every account: Account {
-        if job.choice.includes(latest, account, now) {
-          compared.get(account) is some(limits) and undo.is_as_in(backup, account, limits)
-        }
-      }
-  }
-
-  // The quota file is looked at once, before any wait, and only those contents are saved over.
-  claim store.current_version.calls.size <= 1
-  claim before store.current_version(_) { io.lock never called and io.Folder.lock never called }
-  claim before Snapshot.replace_if_unchanged(replaced, _, _, _) {
-    last store.current_version(folder) returned first
-      and folder == job.folder
-      and replaced.bytes == first.bytes
-  }
-
-  // After a wait for the lock, the backup may be that of somebody else's save.
-  started_from = store.current_version(job.folder)
-  commit(job, (state, now) => {
-    backup = state.backup else panic("the store was asked for the backup")
-    chosen = job.choice.accounts(state, now)
-    Plan { wanted: undo.apply(backup, chosen), chosen_count: chosen.size }
-  }, undoing: started_from)
 }
 
 // No lock is held while the editor is open. So the files are read again afterward, and grace is
@@ -153,7 +133,7 @@ pub fn edit_by_hand(job: Job, edit draft: Draft) -> Outcome {
   // A dry run has to keep the text, and mustn't add a file to the folder.
   if job.is_dry_run and io.is_same_file(io.temp_folder(), job.folder) { fail DraftInFolder {} }
   wanted = editor.ask(shown, chosen, edit draft)
-  commit(job, (latest, _) => {
+  lock_and_commit(job, (latest, _) => {
     conflicts = latest.conflicts(shown, wanted)
     if not conflicts.is_empty() { fail Conflict { accounts: conflicts } }
     Plan { wanted, chosen_count: chosen.size }

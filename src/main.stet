@@ -9,15 +9,24 @@ import ./command_line { Options, read_options }
 import ./confined
 import ./editor { Draft }
 import ./jobs { Job }
+import ./layout
 import ./messages
 import ./quota_file { QuotaFile }
 import ./save_access
 import ./store
 import ./summary
+import ./undo
 
 // Apart from the editor's temporary files, everything is written by the function that backs up
 // first.
-claim never uses files except [files.read, store.load, store.update, editor.run_editor, Draft.keep]
+claim never uses files except [
+  files.read,
+  store.lock_to_read,
+  store.lock_to_save,
+  store.update,
+  editor.run_editor,
+  Draft.keep,
+]
 
 // package.stet has to allow reading anywhere, so a read by path would follow a link out of the
 // quota folder, and an open folder's can't. `read_outside` is for a template that's elsewhere, and
@@ -54,7 +63,10 @@ claim before State.changed_records(state, saved, _) {
 
 fn run(options: Options, choice: Choice, edit draft: Draft) {
   // Only `store.update` writes the quota file or its backup, and neither of these reaches it.
-  claim if options.dry_run or options.list { store.update never called }
+  claim if options.dry_run or options.list {
+    store.update never called and store.lock_to_save never called
+  }
+
   claim if options.list { editor.run_editor never called }
 
   // No file of the folder's is read as text before the lock has been waited for. The template is
@@ -64,6 +76,11 @@ fn run(options: Options, choice: Choice, edit draft: Draft) {
   // The folder that files are read through is the quota folder.
   claim before io.Folder.read(_, _, _) {
     last io.Folder.open_to_read(path) returned _ and path == options.folder()
+  }
+
+  // The file that's replaced is that folder's, and the save has taken its lock.
+  claim before Snapshot.replace_if_unchanged(_, path, _, _) {
+    path == layout.quotas_path(options.folder()) and store.has_locked_to_save(options.folder())
   }
 
   // Whatever else it does, the command never changes an account that was excepted.
@@ -78,7 +95,7 @@ fn run(options: Options, choice: Choice, edit draft: Draft) {
   outcome = if options.template is some(file) {
     jobs.apply_template(job, file.path())
   } else if options.undo {
-    jobs.apply_backup(job)
+    undo.apply_backup(job)
   } else {
     jobs.edit_by_hand(job, edit draft)
   }

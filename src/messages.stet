@@ -10,7 +10,8 @@ import ./layout
 import ./lines { BadFile }
 import ./save_access { BehindLink }
 import ./saving { LinkedToBackup, NotSaved, Unconfirmed }
-import ./store { CutOff, NotLocked, SavedMeanwhile }
+import ./store { NotLocked }
+import ./undo { CutOff, SavedMeanwhile }
 
 pub fn print_outcome(outcome: Outcome, folder: Path) {
   match outcome {

@@ -8,7 +8,7 @@ import ./lines { BadFile }
 import ./quota { Limit }
 import ./saving { LinkedToBackup, NotSaved }
 
-fn sample_disk() -> FakeDisk {
+pub fn sample_disk() -> FakeDisk {
   var disk = FakeDisk.new()
   disk.files["box/quotas"] = copy sample_quotas.bytes
   disk.files["box/usage"] = copy sample_usage.bytes
@@ -17,15 +17,23 @@ fn sample_disk() -> FakeDisk {
 
 with Fs, Disk, FileInfo, FileControl = sample_disk()
 
-fn lowered_for_ann(state: State) -> Wanted {
+pub fn lowered_for_ann(state: State) -> Wanted {
   space = Limit(:at(1), :at(2), 1h) catch _ { panic("2 is above 1") }
   Map.of_pairs([(user("ann"), Limits { ..state.limits(user("ann")), space })])
 }
 
+fn update_box<E>(decide: fn(State) -> Wanted fails E) -> Bool {
+  locked = lock_to_save("box")
+  state = locked.read_state()
+  update(locked, state, decide(state))
+}
+
+pub fn lower_ann() -> Bool { update_box(lowered_for_ann) }
+
 fn quotas() -> Text { io.read_text("box/quotas") }
 
 test "the backup is written before the quota file is replaced" {
-  expect update("box", lowered_for_ann)
+  expect lower_ann()
 
   // The backup gets its name by a rename, and the new quota file is the only draft that's
   // published.
@@ -42,7 +50,7 @@ test "the backup is written before the quota file is replaced" {
 
 test "if the backup fails, the quota file isn't replaced" {
   Fs.rename.answer_next(:failed(each(system.FsError.full, :denied, :other)))
-  expect update("box", lowered_for_ann) fails NotSaved { restore_error: none, .. }
+  expect lower_ann() fails NotSaved { restore_error: none, .. }
   expect Disk.publish never called
   expect quotas() == sample_quotas
 }
@@ -53,7 +61,7 @@ test "if the older backup can't be put back either, that's reported, and it's ke
   for step in 0..20 {
     Fs.free_bytes = sample_quotas.size + 10
     Fs.failing_changes = [step]
-    _ = update("box", lowered_for_ann) catch NotSaved(failed) {
+    _ = lower_ann() catch NotSaved(failed) {
       Fs.failing_changes = []
       if failed.restore_error is not none {
         reported += 1
@@ -79,7 +87,7 @@ const last_cut = 30
 // whether the save said that it was made.
 fn update_with_power_cut(cut_after: Int) -> Bool {
   Disk.power_loss_after = cut_after
-  is_saved = update("box", lowered_for_ann) catch _ { false }
+  is_saved = lower_ann() catch _ { false }
   if cut_after == last_cut { expect Disk.power_loss_after > 0 }  // So no step was left out.
   Disk.restart(each(0..10))
   is_saved
@@ -110,7 +118,7 @@ test "after a power cut, the backup is the older one or the new one" {
   // Nothing that's left over gets in the way of the next save.
   Disk.power_loss_after = -1
   Fs.free_bytes = 1_000_000
-  if update("box", lowered_for_ann) {
+  if lower_ann() {
     expect io.list_names("box") == ["quotas", "quotas.bak", "usage"]
   }
 }
@@ -128,7 +136,7 @@ test "wherever the power is cut, the older backup is somewhere until the save is
 test "the backup is no easier to read than the quota file" {
   io.save("box/quotas.bak", "older")
   file_details.chmod("box/quotas", 0o640)
-  expect update("box", lowered_for_ann)
+  expect lower_ann()
   for name in ["quotas", "quotas.bak"] {
     expect file_details.metadata("box/{name}", follow: true)?.mode == 0o640
   }
@@ -137,7 +145,7 @@ test "the backup is no easier to read than the quota file" {
 test "a quota file that's a link to its backup isn't replaced" {
   io.rename("box/quotas", "box/quotas.bak")
   file_details.make_symlink("quotas.bak", "box/quotas")
-  expect update("box", lowered_for_ann) fails LinkedToBackup { .. }
+  expect lower_ann() fails LinkedToBackup { .. }
   expect quotas() == sample_quotas
 }
 
@@ -145,7 +153,7 @@ test "where the backup has to be copied, it isn't read through a link out of the
   io.save("secret", "not a quota file")
   file_details.make_symlink_below(io.Folder.open_to_edit("."), "box/quotas.bak", "../secret")
   Fs.supports_links = false
-  expect update("box", lowered_for_ann) fails LinkedOutside { path: "box/quotas.bak" }
+  expect lower_ann() fails LinkedOutside { path: "box/quotas.bak" }
   expect quotas() == sample_quotas and io.list_names("box") == ["quotas", "quotas.bak", "usage"]
 }
 
@@ -153,7 +161,7 @@ test "a backup that's replaced just as it's given its second name doesn't stop t
   io.save("secret", "not a quota file")
   file_details.make_symlink_below(io.Folder.open_to_edit("."), "box/quotas.bak", "../secret")
   for _ in 0..each(1..=3) { FileControl.link_in.answer_next(:failed(:missing)) }
-  expect update("box", lowered_for_ann)
+  expect lower_ann()
   expect io.read_text("box/quotas.bak") == sample_quotas
 }
 
@@ -163,7 +171,8 @@ test "a link that can't be followed isn't taken for one to the backup" {
   io.make_folders("private")
   file_details.make_symlink_below(io.Folder.open_to_edit("."), "box/quotas.bak", "../private/file")
   file_details.chmod("private", 0)
-  expect update_or_rehearse("box", each(true, false), lowered_for_ann)
+  state = load("box")
+  expect rehearse("box", state, lowered_for_ann(state)) and lower_ann()
 }
 
 test "however the folder's names are linked, the old quota file is never lost" {
@@ -183,7 +192,7 @@ test "however the folder's names are linked, the old quota file is never lost" {
   before = quotas() catch _ { return }  // The links lead nowhere, so there's nothing to lose.
   is_link = file_details.metadata("box/quotas", follow: false)?.kind == :link
   has_backup = io.exists("box/quotas.bak") or io.exists("box/{names[2]}")
-  is_saved = update("box", lowered_for_ann) catch _ { false }
+  is_saved = lower_ann() catch _ { false }
   if is_saved {
     expect io.read_text("box/quotas.bak") == before
     expect load("box").limits(user("ann")).space.soft == :at(1)
@@ -194,13 +203,13 @@ test "however the folder's names are linked, the old quota file is never lost" {
 
 test "with nothing to change, the last backup is kept" {
   io.save("box/quotas.bak", "older")
-  expect not update("box", state => Map.of_pairs([(user("ann"), state.limits(user("ann")))]))
+  expect not update_box(state => Map.of_pairs([(user("ann"), state.limits(user("ann")))]))
   expect io.read_text("box/quotas.bak") == "older"
 }
 
 test "grace doesn't begin before the change, however long it took to decide" {
   var decided_at = Clock.now()
-  expect update("box", state => {
+  expect update_box(state => {
     expect tasks.sleep(1h + 300ms) is :woke
     decided_at = Clock.now()
     lowered_for_ann(state)
@@ -210,17 +219,8 @@ test "grace doesn't begin before the change, however long it took to decide" {
     and decided_at <= start <= Clock.now() + 1s
 }
 
-test "the quota file's folder is locked while the change is decided" {
-  expect update("box", state => {
-    expect io.lock("box/", 0s, shared: true) fails io.Error { reason: :busy, .. }
-    lowered_for_ann(state)
-  })
-
-  expect io.lock("box/", 0s) succeeds
-}
-
 test "a write by a program that ignores the lock isn't undone" {
-  expect update("box", state => {
+  expect update_box(state => {
     io.save("box/quotas", "# restored\n")
     lowered_for_ann(state)
   }) fails NotSaved { reason: "box/quotas: it has changed since it was read", restore_error: none }
@@ -234,28 +234,4 @@ test "a mistake in either file is reported with the file's name" {
   var reported = List<BadFile>()
   _ = load("box") catch BadFile(bad) { reported.push(bad) }
   expect reported is [bad] and bad.path.ends_with(name) and bad.problems[0].line_number == 2
-}
-
-test "a dry run holds no lock while the change is decided" {
-  expect rehearse("box", state => {
-    expect io.lock("box/", 0s) succeeds
-    lowered_for_ann(state)
-  })
-
-  expect quotas() == sample_quotas and io.list_names("box") == ["quotas", "usage"]
-}
-
-test "for an undo, the backup comes with the other files" {
-  expect update("box", lowered_for_ann)
-  expect not update_or_rehearse("box", each(true, false), state => {
-    expect state.backup == QuotaFile.parse(sample_quotas) and state.backup != state.file
-    Map()
-  }, undoing: current_version("box"))
-}
-
-test "a bad backup only matters to an undo" {
-  io.save("box/quotas.bak", "\nnonsense")
-  expect load("box", undoing: current_version("box")) fails BadFile { path: "box/quotas.bak", .. }
-  expect load("box").backup is none
-  expect update_or_rehearse("box", each(true, false), lowered_for_ann)
 }
